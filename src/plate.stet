@@ -1,0 +1,72 @@
+// Lays out a plate of the field guide.
+import shading
+import ./canvas { Canvas, color, round_pen }
+import ./field
+import ./outline { Point, point }
+
+pub const width = 1920
+pub const height = 1080
+
+// The plain's top left corner on the plate.
+pub const plain_left = (width - field.width) / 2
+pub const plain_top = 122
+
+const paper = color(0xefe6d2)
+const ink = color(0x2e2620)
+const salt = color(0xfdfcf8)
+const salt_shadow = color(0xb9b4a8)
+
+// All that stays the same from one frame to the next.
+pub fn blank() -> Canvas {
+  var sheet = Canvas(width, height, paper)
+  for y in 0..height {
+    for x in 0..width {
+      grain = F64(shading.random(y * width + x))
+      sheet.blend(x, y, ink, 0.02 * grain + 0.012 * field.noise(point(F64(x), F64(y)), 240.0, 2))
+    }
+  }
+
+  draw_salt(edit sheet)
+  draw_border(edit sheet)
+  sheet
+}
+
+fn on_plate(p: Point) -> Point { p + point(F64(plain_left), F64(plain_top)) }
+
+// The salt is the same for every seed, so it can give nothing of the seabed away.
+fn draw_salt(edit sheet: Canvas) {
+  for cell in 0..field.area {
+    (x, y) = (plain_left + cell % field.width, plain_top + cell / field.width)
+    at = field.center(cell)
+    drift = field.noise(at.times(point(0.5, 1.0)), 110.0, 3)
+    crack = max(0.0, 1.0 - field.noise(at, 26.0, 2).abs() * 45.0) * max(0.0, drift + 0.25)
+    stipple = if F64(shading.random(cell)) < 0.012 + 0.04 * drift { 0.3 } else { 0.0 }
+    sheet.blend(x, y, salt.mix(salt_shadow, 0.03 + 0.04 * drift + 0.3 * crack + stipple), 1.0)
+  }
+}
+
+// A chart's border: two rules, with a checkered scale between them.
+fn draw_border(edit sheet: Canvas) {
+  near = on_plate(point(0, 0))
+  far = on_plate(point(F64(field.width), F64(field.height)))
+  for (gap, weight) in [(0.5, 1.0), (5.5, 1.0), (10.0, 2.0)] {
+    sheet.stroke(
+      outline.rectangle(near - point(gap, gap), far + point(gap, gap)),
+      round_pen(ink, weight),
+    )
+  }
+
+  for x in 0..field.width by 80 {
+    for y in [near.y - 4.0, far.y + 2.0] {
+      from = point(near.x + F64(x) + 20.0, y)
+      sheet.fill(outline.rectangle(from, from + point(40, 2)), ink)
+    }
+  }
+
+  for y in 0..field.height by 80 {
+    for x in [near.x - 4.0, far.x + 2.0] {
+      from = point(x, near.y + F64(y))
+      sheet.fill(outline.rectangle(from, from + point(2, 40)), ink)
+    }
+  }
+}
