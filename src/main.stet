@@ -2,16 +2,21 @@
 import cli
 import io
 import ./plate
+import ./seabed
+import ./shore
 
 type FrameCount = Int where it >= 1, "must be at least 1"
 
 // Draws Herds of the Former Sea as a sequence of PPM frames, of 6 MB each.
 data Options {
   out: cli.FileOrDash,       // the folder for the frames, or - to print them one after another
+  seed: Int = 1960,          // which sea to imagine
   frames: FrameCount = 300,  // how many frames tell the story; 1 gives just the last plate
 }
 
-Options is cli.Cli { out as "FOLDER", frames as "-n --frames N" }
+Options is cli.Cli {
+  out as "FOLDER", seed as "-s --seed N", frames as "-n --frames N"
+}
 
 type LeftoverFrame { name: Text }
 
@@ -38,9 +43,12 @@ fn write_frames(options: Options) {
   folder = options.out.path()
   if folder is some(path) { prepare_folder(path, options.frames) }
 
+  sea = seabed.invent(options.seed)
   blank = plate.blank()
   for number in 1..=options.frames {
-    frame = blank.ppm()
+    var sheet = copy blank
+    if number == options.frames { shore.draw(edit sheet, sea) }
+    frame = sheet.ppm()
     if folder is some(path) {
       io.save("{path}/{frame_name(number, options.frames)}", frame, durable: false)
     } else {

@@ -1,0 +1,26 @@
+// The true shore. This is the only drawing that's made from the seabed itself.
+import ./canvas { Canvas, color }
+import ./field
+import ./plate
+import ./seabed { Seabed }
+
+pub const blue = color(0x1f66b8)
+
+// Draws a thin line where water met land.
+pub fn draw(edit sheet: Canvas, seabed: Seabed) {
+  wetness = field.blurred(seabed.depths.map(depth => if depth > 0 { 1.0 } else { 0.0 }), 1)
+  for cell, wet in field.blurred(wetness, 1) {
+    (x, y) = (plate.plain_left + cell % field.width, plate.plain_top + cell / field.width)
+    sheet.blend(x, y, blue, 1.25 - (wet - 0.5).abs() * 3.4)
+  }
+}
+
+test "the line runs between water and land, and nowhere else" {
+  strait = Seabed { depths: List.filled_by(field.area, cell => max(cell % field.width - 99, 0)) }
+  white = color(0xffffff)
+  var sheet = Canvas(plate.width, plate.height, white)
+  draw(edit sheet, strait)
+  for x in 0..field.width {
+    expect (sheet.pixel(plate.plain_left + x, 500) != white) == (x is 99..=100)
+  }
+}
