@@ -1,0 +1,68 @@
+// The salt crust, and the marks that grazing leaves in it. The chart is drawn from this alone.
+import ./field
+import ./fleet { Fleet, Hull, is_in_berth, unit }
+import ./species { Kind }
+
+// A patch's crust is gone when this much of it has been cropped.
+pub const thickness = 1000
+
+// One cell of the crust. `kind` is that of the boat that last left rust on it.
+pub data Patch { cropped: Int = 0, rust: Int = 0, kind: Kind = :skiff }
+
+// How much a boat crops in one step, and how much rust it sheds, right under its keel.
+pub data Bite { crop: u8, rust: u8 }
+
+pub type Crust { pub readonly patches: List<Patch> } where patches.size == field.area
+
+pub fn Crust.new() -> Crust {
+  claim every patch in result.patches { patch == Patch {} }
+
+  Crust { patches: List.filled(field.area, Patch {}) }
+}
+
+// Whether the middle of a cell is in a hull's berth.
+spec fn is_under(cell: Int, hull: Hull) -> Bool {
+  is_in_berth(cell % field.width * unit + unit / 2, cell / field.width * unit + unit / 2, hull)
+}
+
+// One of the fleet's boats crops a swath as wide as its beam, and leaves rust along its keel.
+pub fn Crust.graze(edit self, boats: Fleet, index: Int, bite: Bite) {
+  require 0 <= index < boats.hulls.size
+
+  spec grazer = boats.hulls[index]
+  claim every cell in 0..field.area {
+    @patches[cell] == (old @patches)[cell] or is_under(cell, grazer)
+  }
+
+  // No mark ever shows sea where there was land, or deeper water than there was.
+  claim every cell in 0..field.area {
+    @patches[cell] == (old @patches)[cell] or boats.seabed.depths[cell] > grazer.kind.draft
+  }
+
+  hull = boats.hulls[index]
+  swath = hull.kind.reach * unit / 2
+  keel = unit + hull.kind.reach * unit / 24
+  (column, row) = (Int(hull.at.x) / unit, Int(hull.at.y) / unit)
+  span = swath / unit + 1
+  for y in row - span..row + span + 1 {
+    for x in column - span..column + span + 1 {
+      (dx, dy) = (x * unit + unit / 2 - hull.at.x, y * unit + unit / 2 - hull.at.y)
+      squared_gap = dx * dx + dy * dy
+      if squared_gap >= swath * swath or not field.has(x, y) { continue }
+
+      edit patch = @patches[field.index(x, y)]
+      patch.cropped = min(patch.cropped + falloff(bite.crop, squared_gap, swath), thickness)
+      rust = falloff(bite.rust, squared_gap, keel)
+      if rust > 0 {
+        patch.rust += rust
+        patch.kind = hull.kind
+      }
+    }
+  }
+}
+
+// The whole amount in the middle, fading smoothly to none at the radius.
+fn falloff(amount: Int, squared_gap: Int, radius: Int) -> Int {
+  inside = max(radius * radius - squared_gap, 0)
+  amount * inside / (radius * radius) * inside / (radius * radius)
+}

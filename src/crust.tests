@@ -1,0 +1,25 @@
+import ./seabed { Seabed }
+
+// The crust after a seiner has taken some bites in the middle of the cell (100, 100).
+fn after_bites(count: Int) -> Crust {
+  var boats = Fleet(Seabed { depths: List.filled(field.area, 1000) }), crust = Crust()
+  expect boats.launch(Hull {
+    kind: :seiner,
+    at: fleet.spot_near(field.center(field.index(100, 100))),
+  })
+
+  for _ in 0..count { crust.graze(boats, 0, Bite { crop: 100, rust: 50 }) }
+  crust
+}
+
+test "a bite crops a wide swath, and rusts a narrow line" {
+  patches = after_bites(1).patches
+  expect patches[field.index(100, 100)] == Patch { cropped: 100, rust: 50, kind: :seiner }
+  expect patches[field.index(102, 100)] == Patch { cropped: 56 }
+  expect patches[field.index(104, 100)] == Patch {}
+}
+
+test "the crust runs out, but rust keeps gathering" {
+  expect after_bites(20).patches[field.index(100, 100)]
+    == Patch { cropped: thickness, rust: 1000, kind: :seiner }
+}
