@@ -1,0 +1,20 @@
+// Simple seas, for the tests of other modules.
+import ./field
+import ./outline { Point, point }
+import ./seabed { Seabed }
+
+pub const middle = point(640, 420)
+
+// A sea whose depth at each cell is worked out from its distance from the middle.
+pub fn round_sea(depth_at: fn(F64) -> F64) -> Seabed {
+  Seabed {
+    depths: List.filled_by(field.area, cell => {
+      depth_at((field.center(cell) - middle).length()).to_int_clamped(low: 0)
+    }),
+  }
+}
+
+// It's 200 cells from the middle to the shore, and deepens by 6 centimeters with each cell.
+pub fn bowl() -> Seabed { round_sea(radius => (200.0 - radius) * 6.0) }
+
+pub fn distance_from_middle(at: Point) -> F64 { (at - middle).length() }
