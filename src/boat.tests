@@ -1,0 +1,66 @@
+import ./fleet { Hull }
+import ./outline { point }
+import ./species { Kind }
+import ./test_seas { bowl, distance_from_middle, middle }
+
+const mouthful = Bite { crop: 40, rust: 40 }
+
+fn empty_plain() -> Plain {
+  Plain { boats: Fleet(bowl()), crust: Crust(), rng: random.new(1) }
+}
+
+fn launch(edit plain: Plain, kind: Kind, offset: Point) -> Boat {
+  expect plain.boats.launch(Hull { kind, at: fleet.spot_near(middle + offset) })
+  Boat { index: plain.boats.hulls.size - 1, heading: point(1, 0) }
+}
+
+fn graze(edit boat: Boat, edit plain: Plain, pasture: Pasture) {
+  wish = Wish { toward: boat.grazing_course(plain, pasture), haste: 1.0, bite: mouthful }
+  boat.walk(edit plain, pasture, wish)
+}
+
+test "a boat leaves the deeps for the ground that just clears its keel, and circles there" {
+  var plain = empty_plain(), boat = launch(edit plain, :seiner, point(20, 0))
+  pasture = Pasture(plain.boats.seabed, :seiner)
+  for _ in 0..400 { graze(edit boat, edit plain, pasture) }
+
+  // A seiner would have grounded 150 cells out, and its berth is 9.
+  var quadrants = Set<(Bool, Bool)>()
+  for _ in 0..1300 {
+    graze(edit boat, edit plain, pasture)
+    at = boat.place(plain)
+    expect 137.0 < distance_from_middle(at) < 141.0
+    quadrants.add((at.x < middle.x, at.y < middle.y))
+  }
+
+  expect quadrants.size == 4
+}
+
+test "a daring boat grazes farther out than a timid one, but not much" {
+  radii = [20.0, 100.0].map(daring => {
+    var plain = empty_plain(), boat = launch(edit plain, :seiner, point(138, 0))
+    pasture = Pasture(plain.boats.seabed, :seiner)
+    for _ in 0..3000 {
+      boat.choose_lane(plain, pasture, daring)
+      graze(edit boat, edit plain, pasture)
+    }
+
+    distance_from_middle(boat.place(plain))
+  })
+
+  expect radii[0] > radii[1] + 3.0 and radii[1] > 115.0
+}
+
+test "two boats that meet head on get past each other" {
+  var plain = empty_plain()
+  var east = launch(edit plain, :skiff, point(-30, 0))
+  var west = launch(edit plain, :skiff, point(30, 0))
+  pasture = Pasture(plain.boats.seabed, :skiff)
+  west.heading = point(-1, 0)
+  for _ in 0..200 {
+    east.walk(edit plain, pasture, Wish { toward: point(1, 0), haste: 1.0, bite: mouthful })
+    west.walk(edit plain, pasture, Wish { toward: point(-1, 0), haste: 1.0, bite: mouthful })
+  }
+
+  expect east.place(plain).x > west.place(plain).x
+}
