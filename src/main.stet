@@ -1,9 +1,10 @@
 // The command: reads the options, and writes the frames to a folder or to standard output.
 import cli
 import io
+import ./chart
 import ./plate
-import ./seabed
 import ./shore
+import ./story { Story }
 
 type FrameCount = Int where it >= 1, "must be at least 1"
 
@@ -43,11 +44,14 @@ fn write_frames(options: Options) {
   folder = options.out.path()
   if folder is some(path) { prepare_folder(path, options.frames) }
 
-  sea = seabed.invent(options.seed)
+  var tale = Story(options.seed)
   blank = plate.blank()
   for number in 1..=options.frames {
+    tale.advance_to(story.step_of_frame(number, options.frames))
     var sheet = copy blank
-    if number == options.frames { shore.draw(edit sheet, sea) }
+    chart.draw_trails(edit sheet, tale.plain.crust)
+    if number == options.frames { shore.draw(edit sheet, tale.plain.boats.seabed) }
+    for sighting in tale.sightings() { chart.draw_boat(edit sheet, sighting) }
     frame = sheet.ppm()
     if folder is some(path) {
       io.save("{path}/{frame_name(number, options.frames)}", frame, durable: false)

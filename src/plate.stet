@@ -12,7 +12,7 @@ pub const plain_left = (width - field.width) / 2
 pub const plain_top = 122
 
 const paper = color(0xefe6d2)
-const ink = color(0x2e2620)
+pub const ink = color(0x2e2620)
 const salt = color(0xfdfcf8)
 const salt_shadow = color(0xb9b4a8)
 
@@ -31,7 +31,7 @@ pub fn blank() -> Canvas {
   sheet
 }
 
-fn on_plate(p: Point) -> Point { p + point(F64(plain_left), F64(plain_top)) }
+pub fn on_plate(p: Point) -> Point { p + point(F64(plain_left), F64(plain_top)) }
 
 // The salt is the same for every seed, so it can give nothing of the seabed away.
 fn draw_salt(edit sheet: Canvas) {

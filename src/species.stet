@@ -9,3 +9,13 @@ pub table Kind  | draft: Int | reach: Int | pace: F64 | herd_size: Int | territo
   stern_trawler | 650        | 12         | 0.50      | 3              | 500
   mother_ship   | 900        | 16         | 0.40      | 3              | 500
 }
+
+// The color of a kind's hull and trail. The deeper that a kind lives, the darker its rust.
+pub table rust(kind: Kind) -> u32 {
+  :skiff         => 0xc06a1e
+  :launch        => 0xb85a22
+  :seiner        => 0xa64520
+  :side_trawler  => 0x8e3520
+  :stern_trawler => 0x722a20
+  :mother_ship   => 0x522220
+}

@@ -1,0 +1,54 @@
+// Draws what lies on the plain. It's given the marks and the boats, and never the seabed.
+import ./canvas { Canvas, color, round_pen }
+import ./crust { Crust }
+import ./field
+import ./fleet { Hull }
+import ./outline { Outline, Point, point }
+import ./plate { ink }
+import ./species
+
+pub data Sighting { hull: Hull, heading: Point }
+
+const bare_bed = color(0xd9c7a2)
+const cabin = color(0xf1e8d4)
+
+// A boat seen from above, with its bow at (1, 0). All of it is within 1 of the middle.
+const deck: Outline = outline.parse(
+  "1,0 ~0.6,0.36 0,0.36 ~-0.7,0.36 -0.9,0.24 ~-1.02,0 -0.9,-0.24 ~-0.7,-0.36 0,-0.36 ~0.6,-0.36 1,0"
+)
+
+const wheelhouse: Outline = outline.parse("-0.6,-0.18 -0.1,-0.18 -0.1,0.18 -0.6,0.18 -0.6,-0.18")
+const boom: Outline = outline.parse("0.1,0 0.7,0")
+
+pub fn draw_trails(edit sheet: Canvas, marks: Crust) {
+  for cell, patch in marks.patches {
+    if patch.cropped == 0 and patch.rust == 0 { continue }
+    (x, y) = (plate.plain_left + cell % field.width, plate.plain_top + cell / field.width)
+    sheet.blend(x, y, bare_bed, 0.75 * (F64(patch.cropped) / F64(crust.thickness)).sqrt())
+    sheet.blend(x, y, color(species.rust(patch.kind)), F64(patch.rust) / F64(patch.rust + 170))
+  }
+}
+
+pub fn draw_boat(edit sheet: Canvas, boat: Sighting) {
+  kind = boat.hull.kind
+  hull = placed(deck, boat)
+  shadow = point(0.1, 0.12) * F64(kind.reach)
+  sheet.fill(outline.moved(hull, p => p + shadow), ink, 0.25)
+  draw_hull(edit sheet, boat)
+}
+
+fn draw_hull(edit sheet: Canvas, boat: Sighting) {
+  kind = boat.hull.kind
+  sheet.fill(placed(deck, boat), color(species.rust(kind)))
+  sheet.stroke(placed(deck, boat), round_pen(ink, 0.9))
+  if kind is :skiff { return }
+  sheet.fill(placed(wheelhouse, boat), cabin)
+  if kind is :launch { return }
+  sheet.stroke(placed(wheelhouse, boat), round_pen(ink, 0.5))
+  sheet.stroke(placed(boom, boat), round_pen(cabin, 0.7))
+}
+
+fn placed(shape: Outline, boat: Sighting) -> Outline {
+  middle = plate.on_plate(boat.hull.at.point())
+  outline.moved(shape, p => middle + p.rotate(boat.heading) * F64(boat.hull.kind.reach))
+}
