@@ -1,8 +1,9 @@
 import random
 import ./crust { Crust }
 import ./fleet { Fleet }
+import ./outline { point }
 import ./seabed { Seabed }
-import ./test_seas { bowl, distance_from_middle, round_sea }
+import ./test_seas { bowl, distance_from_middle, middle, round_sea }
 
 fn plain_of(sea: Seabed) -> Plain {
   Plain { boats: Fleet(sea), crust: Crust(), rng: random.new(1) }
@@ -36,4 +37,34 @@ test "the young stay in file behind their elder, all the way around" {
   }
 
   expect herd.trail.size > 870
+}
+
+// A herd of skiffs that has cropped an islet bare, in a sea whose outer shore is untouched.
+fn herd_on_islet(edit plain: Plain, pasture: Pasture) -> Herd {
+  var herd = gather_herd(edit plain, pasture, middle + point(38, 0), 3) else panic("there's room")
+  for _ in 0..1500 { herd.advance(edit plain, pasture) }
+  expect herd.is_hungry()
+  herd
+}
+
+fn ring() -> Seabed {
+  round_sea(radius => if 30.0 < radius < 120.0 { 500.0 } else { 0.0 })
+}
+
+test "a hungry herd crosses together to fresh grazing" {
+  var plain = plain_of(ring())
+  pasture = Pasture(plain.boats.seabed, :skiff)
+  var herd = herd_on_islet(edit plain, pasture)
+  herd.seek_fresh_crust(plain, pasture, [])
+  for _ in 0..300 { herd.advance(edit plain, pasture) }
+  expect herd.members.all(member => distance_from_middle(member.boat.place(plain)) > 100.0)
+}
+
+test "it stays where it is if rivals have claimed the rest" {
+  var plain = plain_of(ring())
+  pasture = Pasture(plain.boats.seabed, :skiff)
+  var herd = herd_on_islet(edit plain, pasture)
+  herd.seek_fresh_crust(plain, pasture, [middle])
+  for _ in 0..300 { herd.advance(edit plain, pasture) }
+  expect herd.members.all(member => distance_from_middle(member.boat.place(plain)) < 70.0)
 }

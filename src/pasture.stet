@@ -10,7 +10,8 @@ import ./species { Kind }
 pub type Pasture { pub readonly kind: Kind, slack: List<F64> }
 
 // The cells that a boat can walk to from the first of them, nearest first, on a coarse lattice.
-pub type Survey { pub readonly cells: List<Int> }
+// Each is reached from the one at the position `previous`.
+pub type Survey { pub readonly cells: List<Int>, previous: List<Int> }
 
 const lattice = 3
 const least_slack = 0.8
@@ -73,7 +74,7 @@ pub fn Pasture.grazing(self) -> List<Int> {
 // Searches outward from a place, as far as `range` cells of walking.
 pub fn Pasture.survey(self, from: Point, range: Int) -> Survey {
   start = field.cell_at((from / F64(lattice)).map(n => n.round()) * F64(lattice))
-  var cells: List<Int> = [start]
+  var cells: List<Int> = [start], previous: List<Int> = [0]
   var is_seen = List.filled(field.area, false), done = 0
   is_seen[start] = true
   for _ in 0..range / lattice {
@@ -84,11 +85,33 @@ pub fn Pasture.survey(self, from: Point, range: Int) -> Survey {
         if is_seen[next] or @slack[next] < least_slack { continue }
         is_seen[next] = true
         cells.push(next)
+        previous.push(at)
       }
     }
 
     done = frontier
   }
 
-  Survey { cells }
+  Survey { cells, previous }
+}
+
+// The way from one of the survey's cells back to where it began.
+pub fn Survey.way_back(self, from: Int) -> List<Point> {
+  var way: List<Point> = [field.center(@cells[from])], at = from
+  while at != 0 {
+    at = @previous[at]
+    way.push(field.center(@cells[at]))
+  }
+
+  way
+}
+
+// Whether a boat could walk straight from one place to another.
+pub fn Pasture.is_clear(self, from: Point, to: Point) -> Bool {
+  pieces = ((to - from).length() / F64(lattice)).to_int_clamped()
+  for piece in 1..=pieces {
+    if @slack_at(from.mix(to, F64(piece) / F64(pieces))) < 0.0 { return false }
+  }
+
+  true
 }

@@ -6,6 +6,7 @@ import ./chart { Sighting }
 import ./crust { Crust }
 import ./fleet { Fleet }
 import ./herd { Herd }
+import ./outline { Point }
 import ./pasture { Pasture }
 import ./seabed
 import ./species { Kind }
@@ -32,9 +33,28 @@ pub fn Story.new(seed: Int) -> Story {
 
 pub fn Story.advance_to(edit self, step: Int) {
   while @step < step {
-    for edit group in @herds { group.advance(edit @plain, @pastures[Int(group.kind)]) }
+    for index in 0..@herds.size {
+      pasture = @pastures[Int(@herds[index].kind)]
+      if @herds[index].is_hungry() {
+        rivals = @rivals_of(index)
+        @herds[index].seek_fresh_crust(@plain, pasture, rivals)
+      }
+
+      @herds[index].advance(edit @plain, pasture)
+    }
+
     @step += 1
   }
+}
+
+// The ground that other herds of the same kind have claimed.
+fn Story.rivals_of(self, index: Int) -> List<Point> {
+  var claims = List<Point>()
+  for i, other in @herds {
+    if i != index and other.kind == @herds[index].kind { claims.push(other.claimed_ground(@plain)) }
+  }
+
+  claims
 }
 
 pub fn Story.sightings(self) -> List<Sighting> {
