@@ -25,7 +25,12 @@ pub data Wish { toward: Point, haste: F64, bite: Bite }
 
 pub const inmost_lane = 1.2
 
+// A boat on the move hardly stops to eat, so its crossing barely shows on the chart.
+pub const nibble = Bite { crop: 1, rust: 12 }
+
 const patience = 40
+const foresight = 3.0
+const bearings = 24
 
 pub fn Boat.place(self, plain: Plain) -> Point { plain.boats.hulls[@index].at.point() }
 
@@ -57,7 +62,7 @@ pub fn Boat.choose_lane(edit self, plain: Plain, pasture: Pasture, daring: F64) 
 pub fn Boat.walk(edit self, edit plain: Plain, pasture: Pasture, wish: Wish) {
   from = @place(plain)
   wanted = if @shying > 0 { @escape } else { wish.toward }
-  course = (wanted + @wariness(plain, pasture, wanted)).normalize() else @heading
+  course = @open_course(plain, pasture, wanted)
   @turn_toward(course, 1.3 / F64(pasture.kind.reach))
 
   // A boat that has far to turn does so almost on the spot.
@@ -69,28 +74,50 @@ pub fn Boat.walk(edit self, edit plain: Plain, pasture: Pasture, wish: Wish) {
   }
 
   step = @place(plain) - from
-  is_at_ease = @shying == 0 and wanted.dot(course) > 0.9
-  rust = F64(wish.bite.rust) * step.length() * if is_at_ease { 1.0 } else { 0.3 }
-  crop = F64(wish.bite.crop) * step.length()
-  bite = Bite { crop: u8(crop.to_int_clamped()), rust: u8(rust.to_int_clamped()) }
-  plain.crust.graze(plain.boats, @index, bite)
+
+  // It only puts its head down to graze while it's in its lane, and not dodging.
+  is_at_ease =
+    step.normalize_or_zero().dot(wish.toward) > 0.8 and pasture.slack_at(from) < @lane + 2.5
+  bite = if is_at_ease { wish.bite } else { nibble }
+  plain.crust.graze(plain.boats, @index, bite_over(step.length(), bite))
   @keep_temper(step, pasture.kind.pace * haste, edit plain.rng)
 }
 
-// A push away from shoals, and around any boat that's in the way.
-fn Boat.wariness(self, plain: Plain, pasture: Pasture, wanted: Point) -> Point {
+// Scales a bite by the length of a step, so that a slow boat leaves the same line as a quick one.
+fn bite_over(length: F64, bite: Bite) -> Bite {
+  Bite {
+    crop: u8((F64(bite.crop) * length).round().to_int_clamped()),
+    rust: u8((F64(bite.rust) * length).round().to_int_clamped()),
+  }
+}
+
+// The direction nearest to the wanted one that's clear of shoals and boats for a little way. It
+// favors the present heading too, so that a boat that has begun to go around one side keeps to it.
+fn Boat.open_course(self, plain: Plain, pasture: Pasture, wanted: Point) -> Point {
   at = @place(plain)
-  var push = pasture.seaward(at) * (0.6 - pasture.slack_at(at)).clamp(0.0, 2.0)
+  var neighbors = List<(Point, F64)>()
   for index, other in plain.boats.hulls {
-    offset = other.at.point() - at
     room = F64(fleet.berth(pasture.kind) + fleet.berth(other.kind))
-    if index == @index or offset.length_squared() > (room + 4.0).powi(2) { continue }
-    toward = offset.normalize_or_zero()
-    closeness = (room + 4.0 - offset.length()) / 4.0
-    push -= toward * closeness * (max(toward.dot(wanted), 0.0) + 0.1)
+    gap = (other.at.point() - at).length_squared()
+    if index != @index and gap < (room + foresight + 1.0).powi(2) {
+      neighbors.push((other.at.point(), min(room + 1.0, gap.sqrt())))
+    }
   }
 
-  push
+  least_slack = min(pasture.slack_at(at) + 0.5, 0.0)
+  var best = wanted, best_score = -F64.infinity()
+  for turn in 0..bearings {
+    course = wanted.rotate(direction(tau * F64(turn) / F64(bearings)))
+    probe = at + course * foresight
+    is_open = pasture.slack_at(probe) >= least_slack
+      and neighbors.all(((place, room)) => (place - probe).length() >= room)
+    if not is_open { continue }
+    if turn == 0 { return wanted }
+    score = course.dot(wanted) + 0.8 * course.dot(@heading)
+    if score > best_score { (best, best_score) = (course, score) }
+  }
+
+  best
 }
 
 fn Boat.turn_toward(edit self, course: Point, most: F64) {

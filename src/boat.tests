@@ -24,12 +24,12 @@ test "a boat leaves the deeps for the ground that just clears its keel, and circ
   pasture = Pasture(plain.boats.seabed, :seiner)
   for _ in 0..400 { graze(edit boat, edit plain, pasture) }
 
-  // A seiner would have grounded 150 cells out, and its berth is 9.
+  // A seiner would have grounded 151.7 cells out, and its berth is 8.
   var quadrants = Set<(Bool, Bool)>()
   for _ in 0..1300 {
     graze(edit boat, edit plain, pasture)
     at = boat.place(plain)
-    expect 137.0 < distance_from_middle(at) < 141.0
+    expect 139.7 < distance_from_middle(at) < 143.7
     quadrants.add((at.x < middle.x, at.y < middle.y))
   }
 

@@ -41,7 +41,7 @@ pub fn Crust.graze(edit self, boats: Fleet, index: Int, bite: Bite) {
 
   hull = boats.hulls[index]
   swath = hull.kind.reach * unit / 2
-  keel = unit + hull.kind.reach * unit / 24
+  keel = unit + hull.kind.reach * unit / 40
   (column, row) = (Int(hull.at.x) / unit, Int(hull.at.y) / unit)
   span = swath / unit + 1
   for y in row - span..row + span + 1 {

@@ -15,7 +15,7 @@ fn after_bites(count: Int) -> Crust {
 test "a bite crops a wide swath, and rusts a narrow line" {
   patches = after_bites(1).patches
   expect patches[field.index(100, 100)] == Patch { cropped: 100, rust: 50, kind: :seiner }
-  expect patches[field.index(102, 100)] == Patch { cropped: 56 }
+  expect patches[field.index(102, 100)] == Patch { cropped: 45 }
   expect patches[field.index(104, 100)] == Patch {}
 }
 

@@ -7,7 +7,7 @@ import ./outline { Point }
 import ./pasture { Pasture }
 import ./species { Kind }
 
-// `footstep` is the position in the herd's trail that this boat is making for.
+// `footstep` is the position in the herd's trail that this boat has come to.
 pub data Member { boat: Boat, footstep: Int, daring: F64 }
 
 data Footstep { at: Point, is_grazing: Bool = true }
@@ -24,17 +24,14 @@ pub type Herd {
 }
 
 // The elder sheds the most rust, so its line is the contour, and the others' lines shade it.
-const elders_bite = Bite { crop: 26, rust: 120 }
-const followers_bite = Bite { crop: 20, rust: 42 }
+const elders_bite = Bite { crop: 30, rust: 190 }
+const followers_bite = Bite { crop: 24, rust: 60 }
 
-// A herd on the move hardly stops to eat, so its crossing barely shows on the chart.
-const travelers_bite = Bite { crop: 1, rust: 9 }
-
-const steps_between_searches = 120
-const rivals_distance = 130.0
-
-// A hollow is too small for a herd unless it has this many lattice cells of grazing.
-const least_grazing = 12
+// Herds move on rarely, and only for untouched crust. Restless ones spend their time in crowds.
+const hungry = 120.0
+const untouched = 12.0
+const steps_between_searches = 400
+const rivals_distance = 120.0
 
 // Scatters herds over a pasture, so that each separate basin has at least one. The first herds
 // start in or off the harbors.
@@ -48,9 +45,11 @@ pub fn gather_herds(edit plain: Plain, pasture: Pasture) -> List<Herd> {
   for home in homes {
     if is_taken[home] { continue }
     territory = pasture.survey(field.center(home), pasture.kind.territory).cells
+
+    // A small hollow feeds fewer boats, or none.
     grazing = territory.count(cell => pasture.is_grazing(cell))
-    if grazing < least_grazing { continue }
-    size = min(pasture.kind.herd_size, 1 + grazing / (pasture.kind.reach * 3))
+    size = min(pasture.kind.herd_size, grazing / spacing(pasture.kind))
+    if size == 0 { continue }
     herds.push(gather_herd(edit plain, pasture, field.center(home), size) else continue)
     for cell in territory { is_taken[cell] = true }
   }
@@ -78,7 +77,7 @@ fn gather_herd(edit plain: Plain, pasture: Pasture, home: Point, size: Int) -> H
         heading: pasture.alongshore(trail[footstep]),
       },
       footstep,
-      daring: if rank == 0 { 8.0 } else { 25.0 + 60.0 * plain.rng.float() },
+      daring: if rank == 0 { 8.0 } else { (0.25 + 0.75 * plain.rng.float()) * most_daring(kind) },
     })
   }
 
@@ -91,6 +90,9 @@ fn gather_herd(edit plain: Plain, pasture: Pasture, home: Point, size: Int) -> H
   }
 }
 
+// The most spare water, in centimeters, that a young boat will put up with under its keel.
+fn most_daring(kind: Kind) -> F64 { 80.0 + F64(kind.draft) / 5.0 }
+
 // The distance that a boat likes to keep from the one ahead.
 fn spacing(kind: Kind) -> Int { fleet.berth(kind) * 2 + 6 }
 
@@ -101,6 +103,8 @@ pub fn Herd.advance(edit self, edit plain: Plain, pasture: Pasture) {
     return
   }
 
+  // A follower that has been passed drops back a place, so that none waits for a boat behind it.
+  @members[1..].sort_by(member => -member.footstep)
   for rank in 0..@members.size {
     wish = if rank == 0 { @lead(plain, pasture) } else { @follow(rank, plain, pasture) }
     edit member = @members[rank]
@@ -114,16 +118,18 @@ pub fn Herd.claimed_ground(self, plain: Plain) -> Point {
   @route.first() else @members[0].boat.place(plain)
 }
 
-pub fn Herd.is_hungry(self) -> Bool { @steps_grazed >= steps_between_searches and @bareness > 90.0 }
+pub fn Herd.is_hungry(self) -> Bool {
+  @steps_grazed >= steps_between_searches and @bareness > hungry
+}
 
-// Sets out for the nearest grazing that's much fresher, and that no rival has claimed, if there's
+// Sets out for the nearest grazing that's untouched, and that no rival has claimed, if there's
 // any. This is what brings a herd to an island that none has been around.
 pub fn Herd.seek_fresh_crust(edit self, plain: Plain, pasture: Pasture, rivals: [Point]) {
   @steps_grazed = 0
   survey = pasture.survey(@members[0].boat.place(plain), field.width)
   found = survey.cells.find_where(cell => {
     pasture.is_grazing(cell)
-      and bareness_around(cell, plain, pasture) < @bareness / 8.0
+      and bareness_around(cell, plain, pasture) < untouched
       and rivals.all(rival => (rival - field.center(cell)).length() > rivals_distance)
   })
 
@@ -131,9 +137,11 @@ pub fn Herd.seek_fresh_crust(edit self, plain: Plain, pasture: Pasture, rivals: 
   @bareness = 0.0
 }
 
-// The most that's been cropped along a short stretch, since one fresh speck isn't worth a journey.
+// The most that's been cropped along a short stretch of the elder's lane. Neither one fresh speck
+// nor the fringe of an old swath is worth a journey.
 fn bareness_around(cell: Int, plain: Plain, pasture: Pasture) -> F64 {
-  at = field.center(cell)
+  near = field.center(cell)
+  at = near + pasture.seaward(near) * (boat.inmost_lane - pasture.slack_at(near))
   along = pasture.alongshore(at) * F64(pasture.kind.reach)
   var most = 0
   for place in [at - along, at, at + along] {
@@ -156,7 +164,7 @@ fn Herd.lead(edit self, plain: Plain, pasture: Pasture) -> Wish {
   file_length = @members[0].footstep - @members[@members.size - 1].footstep
   haste = if file_length > @members.size * spacing(@kind) * 2 { 0.5 } else { 0.9 }
   if @next_waypoint(at, pasture) is some(waypoint) {
-    return Wish { toward: (waypoint - at).normalize_or_zero(), haste, bite: travelers_bite }
+    return Wish { toward: (waypoint - at).normalize_or_zero(), haste, bite: boat.nibble }
   }
 
   under_bow = field.cell_at(at + elder.heading * F64(@kind.reach - 1))
@@ -178,24 +186,50 @@ fn Herd.next_waypoint(edit self, at: Point, pasture: Pasture) -> Point? {
 }
 
 fn Herd.follow(edit self, rank: Int, plain: Plain, pasture: Pasture) -> Wish {
-  ahead = @members[rank - 1].boat.place(plain)
-  last_footstep = @members[rank - 1].footstep
-  edit member = @members[rank]
-  at = member.boat.place(plain)
-  sight = F64(spacing(@kind)) * 0.5 + member.boat.lane
-  while member.footstep < last_footstep and (@trail[member.footstep].at - at).length() < sight {
-    member.footstep += 1
-  }
+  follower = @members[rank].boat
+  at = follower.place(plain)
+
+  // Looking well ahead lets it skip any tangle that the elder walked in a crowd.
+  way_ahead = @trail[@members[rank].footstep..].first_items(spacing(@kind) * 3)
+  nearest = way_ahead.find_min_by(footstep => (footstep.at - at).length_squared())
+  @members[rank].footstep += nearest else panic("a member is on the trail")
+
+  if @is_in_elders_way(rank, plain) { return @stand_aside(at, plain, pasture) }
+
+  // It never quite stops, since that would block the herds behind.
+  gap = @members[rank - 1].footstep - @members[rank].footstep
+  haste = (F64(gap - spacing(@kind)) / 8.0 + 0.6).clamp(0.3, 1.25)
 
   // It grazes by its own feel for the depth, so long as that's the way that the elder went.
-  footstep = @trail[member.footstep]
-  to_trail = footstep.at - at
-  course = member.boat.grazing_course(plain, pasture)
-  is_grazing =
-    footstep.is_grazing and to_trail.length() < sight + 4.0 and course.dot(to_trail) > 0.0
+  in_view = @trail[@members[rank].footstep..].first_items(spacing(@kind))
+  aim = in_view.last_where(footstep => pasture.is_clear(at, footstep.at)) else in_view[0]
+  to_trail = (aim.at - at).normalize() else follower.heading
+  course = follower.grazing_course(plain, pasture)
+  is_close = (aim.at - at).length() < F64(spacing(@kind)) * 1.3 + follower.lane
+  if aim.is_grazing and is_close and course.dot(to_trail) > 0.0 {
+    Wish { toward: course, haste, bite: followers_bite }
+  } else {
+    Wish { toward: to_trail, haste, bite: boat.nibble }
+  }
+}
 
-  gap = max((ahead - at).length(), F64(last_footstep - member.footstep))
-  haste = ((gap - F64(spacing(@kind))) / 8.0 + 0.6).clamp(0.0, 1.2)
-  if is_grazing { return Wish { toward: course, haste, bite: followers_bite } }
-  Wish { toward: to_trail.normalize_or_zero(), haste, bite: travelers_bite }
+fn Herd.is_in_elders_way(self, rank: Int, plain: Plain) -> Bool {
+  elder = @members[0].boat
+  from_elder = @members[rank].boat.place(plain) - elder.place(plain)
+  @members[rank].footstep > @trail.size - spacing(@kind) / 2
+    and from_elder.length() < F64(spacing(@kind)) * 1.5
+    and from_elder.dot(elder.heading) > 0.0
+}
+
+// A follower moves off to one side and drops back. Near a shoal, only the seaward side has room.
+fn Herd.stand_aside(self, at: Point, plain: Plain, pasture: Pasture) -> Wish {
+  elder = @members[0].boat
+  abeam = elder.heading.perpendicular()
+  aside = if pasture.slack_at(at) < 8.0 {
+    pasture.seaward(at)
+  } else {
+    abeam * abeam.dot(at - elder.place(plain)).sign()
+  }
+
+  Wish { toward: (aside - elder.heading * 0.3).normalize_or_zero(), haste: 0.8, bite: boat.nibble }
 }

@@ -27,5 +27,5 @@ test "a survey stops at its range, and doesn't cross land" {
     cells.map(cell => distance_from_middle(field.center(cell)).to_int_clamped()).max() else 0
   })
 
-  expect 28 <= farthest[0] <= 32 and 50 <= farthest[1] <= 54
+  expect 28 <= farthest[0] <= 32 and 51 <= farthest[1] <= 55
 }

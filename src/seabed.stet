@@ -15,6 +15,8 @@ pub data Seabed {
 const deeps_share = 0.13
 const deeps_depth = 900.0
 
+const narrows = 16.0  // Half the width of the narrowest strait that joins two parts of the sea.
+
 const harbor_count = 3
 const harbor_depth = 120
 const harbor_setback = 30.0  // From the coast to the middle of the basin.
@@ -105,7 +107,17 @@ fn invent_coast(edit rng: random.Rng) -> List<Bool> {
     basin + relief + rim < 0.0
   })
 
-  largest_body(is_low)
+  without_creeks(is_low)
+}
+
+// Silts up any water that's too narrow for skiffs to go in and out of, as no trail could show it.
+fn without_creeks(is_low: [Bool]) -> List<Bool> {
+  offshore = field.distances(cell => not is_low[cell])
+  is_open_water = largest_body(offshore.map(distance => distance >= narrows))
+  from_open_water = field.distances(cell => is_open_water[cell])
+  largest_body(
+    List.filled_by(field.area, cell => is_low[cell] and from_open_water[cell] < narrows + 4.0)
+  )
 }
 
 // Keeps only the largest connected group of cells, since a hollow that's cut off was never sea.
@@ -190,7 +202,7 @@ fn Seabed.dredge_harbor(edit self, site: Point, seaward: Point) {
     offset = field.center(cell) - site
     (along, across) = (offset.dot(seaward), offset.cross(seaward))
     is_basin = along.abs() < 17.0 and across.abs() < 33.0
-    is_channel = 0.0 < along < channel_length and across.abs() < 15.0
+    is_channel = 0.0 < along < channel_length and across.abs() < 16.0
     if is_basin or is_channel { depth = max(depth, harbor_depth) }
   }
 

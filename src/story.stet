@@ -11,7 +11,7 @@ import ./pasture { Pasture }
 import ./seabed
 import ./species { Kind }
 
-pub const last_step = 3000
+pub const last_step = 4500
 
 pub type Story {
   pub readonly plain: Plain,

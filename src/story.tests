@@ -1,3 +1,5 @@
+import ./field
+
 expect step_of_frame(1, 300) == 0 and step_of_frame(300, 300) == last_step
 expect step_of_frame(1, 1) == last_step
 
@@ -16,5 +18,48 @@ test "the story opens on unmarked salt, with every kind of boat, and soon all ha
   expect Kind.all.all(kind => before.any(boat => boat.hull.kind == kind))
 
   tale.advance_to(200)
-  for i, boat in tale.sightings() { expect boat.hull.at != before[i].hull.at }
+  expect tale.plain.boats.hulls.all(hull => before.all(boat => boat.hull != hull))
+}
+
+// Whether at least `percent` of the items pass a test.
+fn mostly<T>(items: [T], percent: Int, passes: fn(T) -> Bool) -> Bool {
+  items.size > 0 and items.count(item => passes(item)) * 100 >= items.size * percent
+}
+
+// The cells of a region that lie beside one that's outside it.
+fn edge_of(is_inside: fn(Int) -> Bool) -> List<Int> {
+  List
+    .filled_by(field.area, cell => cell)
+    .filter(cell => is_inside(cell) and field.neighbors(cell).any(next => not is_inside(next)))
+}
+
+// This compares the trails with the seabed's own depths, and asks nothing of the pastures.
+test "in the end the trails are depth contours, and show the whole sea" {
+  set_time_limit(120s)
+  var tale = Story(each(1960, 1, -77))
+  tale.advance_to(last_step)
+  (depths, patches) = (tale.plain.boats.seabed.depths, tale.plain.crust.patches)
+  cells = List.filled_by(field.area, cell => cell)
+  expect cells.all(cell => depths[cell] > 0 or patches[cell] == crust.Patch {})
+
+  for kind in Kind.all {
+    is_trail = patches.map(patch => patch.rust >= 100 and patch.kind == kind)
+    trail = cells.filter(cell => is_trail[cell])
+    expect mostly(trail, 90, cell => 0 < depths[cell] - kind.draft < 250)
+
+    to_trail = field.distances(cell => is_trail[cell])
+    contour = edge_of(cell => depths[cell] > kind.draft)
+    expect mostly(contour, 70, cell => to_trail[cell] < F64(kind.reach + 10))
+  }
+
+  to_any_trail = field.distances(cell => patches[cell].rust >= 100)
+  expect mostly(edge_of(cell => depths[cell] > 0), 99, cell => to_any_trail[cell] < 15.0)
+  expect tale.plain.boats.seabed.harbors.all(harbor => to_any_trail[field.cell_at(harbor)] < 15.0)
+
+  // And no jam has brought the herds to a stand.
+  before = copy tale.plain.boats.hulls
+  tale.advance_to(last_step + 100)
+  after = tale.plain.boats.hulls
+  walked = List.filled_by(after.size, i => (after[i].at.point() - before[i].at.point()).length())
+  expect mostly(walked, 90, distance => distance > 10.0)
 }
