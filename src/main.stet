@@ -1,6 +1,7 @@
 // The command: reads the options, and writes the frames to a folder or to standard output.
 import cli
 import io
+import ./captions
 import ./chart
 import ./plate
 import ./shore
@@ -45,10 +46,12 @@ fn write_frames(options: Options) {
   if folder is some(path) { prepare_folder(path, options.frames) }
 
   var tale = Story(options.seed)
-  blank = plate.blank()
+  var blank = plate.blank()
+  captions.draw_standing(edit blank, options.seed)
   for number in 1..=options.frames {
     tale.advance_to(story.step_of_frame(number, options.frames))
     var sheet = copy blank
+    captions.draw_chapter(edit sheet, tale.step)
     chart.draw_trails(edit sheet, tale.plain.crust)
     if number == options.frames { shore.draw(edit sheet, tale.plain.boats.seabed) }
     for sighting in tale.sightings() { chart.draw_boat(edit sheet, sighting) }

@@ -13,6 +13,7 @@ pub const plain_top = 122
 
 const paper = color(0xefe6d2)
 pub const ink = color(0x2e2620)
+pub const faded_ink = color(0x54463a)
 const salt = color(0xfdfcf8)
 const salt_shadow = color(0xb9b4a8)
 

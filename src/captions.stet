@@ -1,0 +1,57 @@
+// The words above and below the plain.
+import ./canvas { Canvas }
+import ./lettering { Style, write }
+import ./outline { Point, point }
+import ./plate { faded_ink, ink }
+import ./story { last_step }
+
+const years = 60
+
+const small = Style { color: faded_ink, size: 12.0, tracking: 0.3 }
+
+fn centered(y: F64) -> Point { point(F64(plate.width) / 2.0, y) }
+
+fn provenance(seed: Int) -> Text {
+  "This seabed is imagined, from seed {seed}. The Aral Sea was real: its rivers were turned aside, and its fishing towns lost their shore."
+}
+
+// What the plate shows at a step of the story.
+fn chapter(step: Int) -> Str {
+  if step == last_step { return "The blue line is where the water was." }
+  match step * 100 / last_step {
+    0..=4 => "The herds set out across the salt."
+    5..=15 => "The young follow their elders, cropping the crust and leaving rust."
+    16..=31 => "Each keeps to ground where the water would just have cleared its keel."
+    32..=49 => "Skiffs wander the old shallows, while the great ships circle the deeps."
+    50..=69 => "Their trails remember the bays, the islands and the harbors."
+    70..=89 => "Saxaul has taken root in the oldest furrows."
+    else => "The whole sea is there, all but the water."
+  }
+}
+
+// The words that are on every plate.
+pub fn draw_standing(edit sheet: Canvas, seed: Int) {
+  title = Style { color: ink, size: 30.0, tracking: 8.0 }
+  write(edit sheet, "HERDS OF THE FORMER SEA", centered(62.0), title)
+  subtitle = Style { color: faded_ink, size: 14.0, is_italic: true, tracking: 0.6 }
+  write(edit sheet, "The trawlers of the salt plain, and their range", centered(93.0), subtitle)
+  write(edit sheet, provenance(seed), centered(1046.0), small)
+}
+
+pub fn draw_chapter(edit sheet: Canvas, step: Int) {
+  line = "Year {1 + step * (years - 1) / last_step}.   {chapter(step)}"
+  write(edit sheet, line, centered(1012.0), Style { color: ink, size: 17.0, is_italic: true })
+}
+
+expect provenance(-5).starts_with("This seabed is imagined, from seed -5.")
+expect chapter(last_step).contains("blue") and not chapter(last_step - 1).contains("blue")
+
+test "every caption can be lettered, and fits under the plain" {
+  white = canvas.color(0xffffff)
+  var sheet = Canvas(plate.width, plate.height, white)
+  draw_standing(edit sheet, Int.min_value())
+  for step in 0..=last_step by last_step / 20 { draw_chapter(edit sheet, step) }
+  for y in 0..plate.height {
+    expect every x in 0..plate.plain_left { sheet.pixel(x, y) == white }
+  }
+}
