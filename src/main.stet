@@ -3,6 +3,7 @@ import cli
 import io
 import ./captions
 import ./chart
+import ./margin
 import ./plate
 import ./shore
 import ./story { Story }
@@ -47,6 +48,7 @@ fn write_frames(options: Options) {
 
   var tale = Story(options.seed)
   var blank = plate.blank()
+  margin.draw(edit blank)
   captions.draw_standing(edit blank, options.seed)
   for number in 1..=options.frames {
     tale.advance_to(story.step_of_frame(number, options.frames))
