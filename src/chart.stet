@@ -1,15 +1,20 @@
 // Draws what lies on the plain. It's given the marks and the boats, and never the seabed.
-import ./canvas { Canvas, color, round_pen }
+import math { pi }
+import shading
+import ./canvas { Canvas, Pen, color, round_pen }
 import ./crust { Crust }
 import ./field
 import ./fleet { Hull }
 import ./outline { Outline, Point, point }
 import ./plate { ink }
+import ./saxaul { Shrub }
 import ./species
 
 pub data Sighting { hull: Hull, heading: Point }
 
 const bare_bed = color(0xd9c7a2)
+const foliage = color(0x55693a)
+const bark = color(0x3c3d28)
 const cabin = color(0xf1e8d4)
 
 // A boat seen from above, with its bow at (1, 0). All of it is within 1 of the middle.
@@ -26,6 +31,39 @@ pub fn draw_trails(edit sheet: Canvas, marks: Crust) {
     (x, y) = (plate.plain_left + cell % field.width, plate.plain_top + cell / field.width)
     sheet.blend(x, y, bare_bed, 0.75 * (F64(patch.cropped) / F64(crust.thickness)).sqrt())
     sheet.blend(x, y, color(species.rust(patch.kind)), F64(patch.rust) / F64(patch.rust + 170))
+  }
+}
+
+pub fn draw_shrubs(edit sheet: Canvas, shrubs: [Shrub], step: Int) {
+  for shrub in shrubs {
+    root = plate.on_plate(field.center(shrub.cell))
+    draw_shrub(edit sheet, root, 4.8 * shrub.size_at(step), 2, shrub.cell)
+  }
+}
+
+// Draws a shrub in profile, as three boughs from one root. `seed` decides its shape.
+pub fn draw_shrub(edit sheet: Canvas, root: Point, bough: F64, forks: Int, seed: Int) {
+  for i, (lean, share) in [(-0.7, 0.75), (0.75, 0.7), (0.05, 1.0)] {
+    draw_branch(edit sheet, root, lean - pi / 2.0, bough * share, forks, seed * 3 + i)
+  }
+}
+
+// A crooked branch forks in three, `forks` times over, and ends in green shoots.
+fn draw_branch(edit sheet: Canvas, from: Point, angle: F64, length: F64, forks: Int, seed: Int) {
+  to = from + outline.direction(angle) * length * if forks == 0 { 1.3 } else { 0.8 }
+  pen = if forks == 0 {
+    round_pen(foliage, 1.0, 0.9)
+  } else {
+    round_pen(bark, 0.3 + length * 0.035 * F64(forks))
+  }
+
+  sheet.stroke(outline.line(from, to), Pen { ..pen, opacity: min(length, pen.opacity) })
+  if forks == 0 { return }
+  for twig in 0..3 {
+    twig_seed = seed * 3 + twig + 1
+    bend = F64(twig - 1) * 0.5 + (F64(shading.random(twig_seed)) - 0.5) * 0.6
+    shrink = 0.6 + 0.35 * F64(shading.random(-twig_seed))
+    draw_branch(edit sheet, to, angle + bend, length * shrink, forks - 1, twig_seed)
   }
 }
 

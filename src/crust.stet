@@ -12,7 +12,13 @@ pub data Patch { cropped: Int = 0, rust: Int = 0, kind: Kind = :skiff }
 // How much a boat crops in one step, and how much rust it sheds, right under its keel.
 pub data Bite { crop: u8, rust: u8 }
 
-pub type Crust { pub readonly patches: List<Patch> } where patches.size == field.area
+// A patch is a furrow once it has this much rust.
+pub const furrow_rust = 100
+
+pub type Crust {
+  pub readonly patches: List<Patch>,
+  pub readonly furrows: List<Int> = [],  // Their cells, in the order they were cut.
+} where patches.size == field.area
 
 pub fn Crust.new() -> Crust {
   claim every patch in result.patches { patch == Patch {} }
@@ -54,6 +60,7 @@ pub fn Crust.graze(edit self, boats: Fleet, index: Int, bite: Bite) {
       patch.cropped = min(patch.cropped + falloff(bite.crop, squared_gap, swath), thickness)
       rust = falloff(bite.rust, squared_gap, keel)
       if rust > 0 {
+        if patch.rust < furrow_rust <= patch.rust + rust { @furrows.push(field.index(x, y)) }
         patch.rust += rust
         patch.kind = hull.kind
       }

@@ -23,3 +23,9 @@ test "the crust runs out, but rust keeps gathering" {
   expect after_bites(20).patches[field.index(100, 100)]
     == Patch { cropped: thickness, rust: 1000, kind: :seiner }
 }
+
+test "a furrow is listed once, when it's deep enough, and the keel's is first" {
+  expect after_bites(1).furrows.is_empty()
+  furrows = after_bites(40).furrows
+  expect furrows.size == 5 and furrows[0] == field.index(100, 100)
+}

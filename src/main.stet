@@ -55,6 +55,7 @@ fn write_frames(options: Options) {
     var sheet = copy blank
     captions.draw_chapter(edit sheet, tale.step)
     chart.draw_trails(edit sheet, tale.plain.crust)
+    chart.draw_shrubs(edit sheet, tale.grove.shrubs, tale.step)
     if number == options.frames { shore.draw(edit sheet, tale.plain.boats.seabed) }
     for sighting in tale.sightings() { chart.draw_boat(edit sheet, sighting) }
     frame = sheet.ppm()

@@ -1,6 +1,7 @@
 // The field guide's margin: each kind engraved in profile and labeled, which is also the chart's
 // key.
 import ./canvas { Canvas, color, round_pen }
+import ./chart
 import ./field
 import ./lettering { Style, write }
 import ./outline { Outline, Point, point }
@@ -11,6 +12,9 @@ import ./species { Kind }
 data Label { name: Str, latin: Str, habit: Str }
 
 const whitewash = color(0xf8f3e6)
+const heading = Style { color: ink, size: 14.0, tracking: 2.0 }
+const note = Style { color: faded_ink, size: 12.0, tracking: 0.3 }
+const latin = Style { ..note, size: 13.0, is_italic: true }
 const entry_height = 280.0
 const entries_per_side = 3
 
@@ -38,13 +42,25 @@ pub fn draw(edit sheet: Canvas) {
     draw_portrait(edit sheet, kind)
     draw_label(edit sheet, kind)
   }
+
+  draw_footnotes(edit sheet)
+}
+
+fn draw_footnotes(edit sheet: Canvas) {
+  chart.draw_shrub(edit sheet, point(94, 1050), 20.0, 3, 11)
+  sheet.stroke(outline.parse("64,1050.5 124,1050.5; 78,1053.5 112,1053.5"), round_pen(ink, 0.8))
+  write(edit sheet, "SAXAUL", point(200, 1024), heading)
+  write(edit sheet, "Haloxylon", point(200, 1046), latin)
+
+  x = footing(:mother_ship).x
+  write(edit sheet, "Dotted lines mark the water.", point(x, 1025), note)
+  write(edit sheet, "Not drawn to one scale.", point(x, 1046), note)
 }
 
 fn draw_label(edit sheet: Canvas, kind: Kind) {
   (at, words) = (footing(kind), label(kind))
-  write(edit sheet, words.name, at + point(0, 38), Style { color: ink, size: 14.0, tracking: 2.0 })
-  note = Style { color: faded_ink, size: 12.0, tracking: 0.3 }
-  write(edit sheet, words.latin, at + point(0, 60), Style { ..note, size: 13.0, is_italic: true })
+  write(edit sheet, words.name, at + point(0, 38), heading)
+  write(edit sheet, words.latin, at + point(0, 60), latin)
   write(edit sheet, words.habit, at + point(0, 81), note)
   write(edit sheet, "Floated in {meters(kind.draft)}", at + point(28, 101), note)
 

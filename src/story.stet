@@ -8,6 +8,7 @@ import ./fleet { Fleet }
 import ./herd { Herd }
 import ./outline { Point }
 import ./pasture { Pasture }
+import ./saxaul { Grove }
 import ./seabed
 import ./species { Kind }
 
@@ -15,6 +16,7 @@ pub const last_step = 4500
 
 pub type Story {
   pub readonly plain: Plain,
+  pub readonly grove: Grove,
   pub readonly step: Int = 0,
   pastures: List<Pasture>,  // One for each kind, in order.
   herds: List<Herd>,
@@ -28,7 +30,7 @@ pub fn Story.new(seed: Int) -> Story {
 
   // The great ships have the least choice of ground, so they're placed first.
   for pasture in reverse pastures { herds.append(herd.gather_herds(edit plain, pasture)) }
-  Story { plain, pastures, herds }
+  Story { plain, grove: Grove(random.stream(seed, 2)), pastures, herds }
 }
 
 pub fn Story.advance_to(edit self, step: Int) {
@@ -43,6 +45,7 @@ pub fn Story.advance_to(edit self, step: Int) {
       @herds[index].advance(edit @plain, pasture)
     }
 
+    @grove.tend(@plain.crust.furrows, @step)
     @step += 1
   }
 }

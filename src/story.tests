@@ -56,6 +56,10 @@ test "in the end the trails are depth contours, and show the whole sea" {
   expect mostly(edge_of(cell => depths[cell] > 0), 99, cell => to_any_trail[cell] < 15.0)
   expect tale.plain.boats.seabed.harbors.all(harbor => to_any_trail[field.cell_at(harbor)] < 15.0)
 
+  shrubs = copy tale.grove.shrubs
+  oldest = tale.plain.crust.furrows.first_items(tale.plain.crust.furrows.size / 4)
+  expect shrubs.size > 50 and shrubs.all(shrub => oldest.has(shrub.cell))
+
   // And no jam has brought the herds to a stand.
   before = copy tale.plain.boats.hulls
   tale.advance_to(last_step + 100)
