@@ -1,11 +1,7 @@
 // The command: reads the options, and writes the frames to a folder or to standard output.
 import cli
 import io
-import ./captions
-import ./chart
-import ./margin
-import ./plate
-import ./shore
+import ./frame
 import ./story { Story }
 
 type FrameCount = Int where it >= 1, "must be at least 1"
@@ -47,22 +43,14 @@ fn write_frames(options: Options) {
   if folder is some(path) { prepare_folder(path, options.frames) }
 
   var tale = Story(options.seed)
-  var blank = plate.blank()
-  margin.draw(edit blank)
-  captions.draw_standing(edit blank, options.seed)
+  background = frame.background(options.seed)
   for number in 1..=options.frames {
-    tale.advance_to(story.step_of_frame(number, options.frames))
-    var sheet = copy blank
-    captions.draw_chapter(edit sheet, tale.step)
-    chart.draw_trails(edit sheet, tale.plain.crust)
-    chart.draw_shrubs(edit sheet, tale.grove.shrubs, tale.step)
-    if number == options.frames { shore.draw(edit sheet, tale.plain.boats.seabed) }
-    for sighting in tale.sightings() { chart.draw_boat(edit sheet, sighting) }
-    frame = sheet.ppm()
+    var sheet = copy background
+    frame.draw(edit sheet, edit tale, number, options.frames)
     if folder is some(path) {
-      io.save("{path}/{frame_name(number, options.frames)}", frame, durable: false)
+      io.save("{path}/{frame_name(number, options.frames)}", sheet.ppm(), durable: false)
     } else {
-      io.write_stdout(frame)
+      io.write_stdout(sheet.ppm())
     }
   }
 }
@@ -73,7 +61,7 @@ fn main() -> u8 {
     return match e {
       LeftoverFrame(old_frame) => io.report(
         1,
-        "herds: {old_frame.name} is from a longer run; remove it, or use another folder",
+        "herds: {old_frame.name} is left from another run; remove it, or use another folder",
       )
       io.Error(reason) => io.report(1, "herds: {reason}")
     }

@@ -11,22 +11,41 @@ expect frame_name(7, 12_000) == "plate-00007.ppm"
 expect not is_leftover("plate-0300.ppm", 300) and not is_leftover("notes.txt", 300)
 expect is_leftover("plate-0301.ppm", 300) and is_leftover("plate-00007.ppm", 300)
 
-test "it saves as many frames as it's asked for" with scenarios {
+const header = "P6\n1920 1080\n255\n"
+
+fn count_blue(pixels: [u8]) -> Int {
+  var count = 0
+  for pixel in pixels.chunks(3) {
+    if Int(pixel[2]) > Int(pixel[0]) + 10 and pixel[2] > pixel[1] { count += 1 }
+  }
+
+  count
+}
+
+// The rows at the foot of a plate, which hold the caption that says the seabed is imagined.
+fn foot(ppm: [u8]) -> [u8] { ppm.last_items(1920 * 50 * 3) }
+
+test "every frame is saved with its caption, and only the last has any blue" with scenarios {
   set_time_limit(120s)
   with_tool(() => {
-    expect run_command("new --frames 2") == CommandResult {}
-    for name in ["new/plate-0001.ppm", "new/plate-0002.ppm"] {
-      frame = read_file_bytes(name) else panic("{name} is missing")
-      expect frame.starts_with("P6\n1920 1080\n255\n") and frame.size == 17 + 1920 * 1080 * 3
+    expect run_command("new --frames 3 --seed 42") == CommandResult {}
+    captioned = frame.background(42).ppm()
+    expect foot(captioned) != foot(frame.background(43).ppm())
+    for number in 1..=3 {
+      ppm = read_file_bytes("new/plate-000{number}.ppm") else panic("frame {number} is missing")
+      expect ppm.starts_with(header) and ppm.size == header.size + 1920 * 1080 * 3
+      expect foot(ppm) == foot(captioned)
+      blue = count_blue(ppm[header.size..])
+      expect if number == 3 { 4_000 < blue < 20_000 } else { blue == 0 }
     }
 
-    expect read_file_bytes("new/plate-0003.ppm") is none
+    expect read_file_bytes("new/plate-0004.ppm") is none
   })
 }
 
 test "it won't mix its frames with those of a longer run" with scenarios {
   with_tool(() => {
-    stderr = "herds: plate-0003.ppm is from a longer run; remove it, or use another folder\n"
+    stderr = "herds: plate-0003.ppm is left from another run; remove it, or use another folder\n"
     expect run_command("old --frames 2") == CommandResult { exit_code: 1, stderr }
     expect read_file_bytes("old/plate-0001.ppm") is none
   })
