@@ -175,6 +175,7 @@ pub proof fn no_keel_touches_ground(fleet: Fleet, index: Int, middle: Spot, x: I
   require 0 <= index < fleet.hulls.size
   require is_within(middle.x, middle.y, stride, fleet.hulls[index].at)
   require is_within(x, y, fleet.hulls[index].kind.reach * unit, middle)
+  claim is_in_berth(x, y, fleet.hulls[index])
   claim depth_under(fleet.seabed, x, y) > fleet.hulls[index].kind.draft
 
   hull = fleet.hulls[index]
@@ -186,9 +187,9 @@ pub proof fn no_keel_touches_ground(fleet: Fleet, index: Int, middle: Spot, x: I
     middle.y - hull.at.y,
     stride,
   )
-  prove is_in_berth(x, y, hull)
 }
 
+// Since a hull stays in its berth all through a step, this holds for moving hulls too.
 pub proof fn no_ground_is_under_two_hulls(fleet: Fleet, i: Int, j: Int, x: Int, y: Int) {
   require 0 <= i < fleet.hulls.size, 0 <= j < fleet.hulls.size, i != j
   claim not (is_in_berth(x, y, fleet.hulls[i]) and is_in_berth(x, y, fleet.hulls[j]))
