@@ -214,6 +214,8 @@ proof fn triangle(a: Int, b: Int, r: Int, c: Int, d: Int, s: Int) {
 
   spec dot = a * c + b * d
   spec cross = a * d - b * c
+
+  // By Lagrange's identity, the dot product is at most the product of the lengths.
   prove dot * dot + cross * cross == (a * a + b * b) * (c * c + d * d)
   products_keep_order(a * a + b * b, r * r, c * c + d * d, s * s)
   squares_keep_order(0, cross)
