@@ -13,3 +13,12 @@
 5. Saxaul takes root only in old furrows, the oldest first.
 6. The true shore is shown on the last plate, and on no other.
 7. Every plate says that the seabed is imagined, and a seed always gives the same plates.
+
+## Other rules that a user would notice
+- A folder's frames of the same names are replaced. If it holds any `plate-N.ppm` that the run
+  wouldn't replace, the run is refused, so that two sequences are never mixed. Nothing is deleted.
+- Time passes more slowly in the early frames, so that the herds can be seen setting out.
+- The skiffs' trail runs a little inside the blue line, since the whole hull has to clear the ground.
+- A hollow that's too small to feed a herd of some kind gets no contour at that depth.
+- A herd that's crossing to fresh crust leaves only a faint line.
+- Boats pass over saxaul without harming it.
