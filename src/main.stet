@@ -4,6 +4,9 @@ import io
 import ./frame
 import ./story { Story }
 
+// Saving a frame is the only way that a file is changed, so nothing is ever deleted.
+claim never uses files except [files.read, io.make_folders, io.save]
+
 type FrameCount = Int where it >= 1, "must be at least 1"
 
 // Draws Herds of the Former Sea as a sequence of PPM frames, of 6 MB each.
@@ -24,11 +27,22 @@ fn frame_name(number: Int, count: FrameCount) -> Text {
   "plate-{number.zero_pad(max(4, "{count}".size))}.ppm"
 }
 
+// The N of a name such as plate-N.ppm. It may have a sign, and any number of digits.
+fn numeral_in(name: Str) -> Str? {
+  numeral = try name.strip_prefix("plate-")?.strip_suffix(".ppm")
+  digits = numeral.strip_prefix("-") else numeral.trim_prefix("+")
+  if not digits.is_empty() and digits.bytes.all(byte => byte.is_digit()) { numeral } else { none }
+}
+
 // Whether a file is an earlier run's frame that this run wouldn't replace.
 fn is_leftover(name: Str, count: FrameCount) -> Bool {
-  digits = name.strip_prefix("plate-")?.strip_suffix(".ppm") else return false
-  number = digits.to_int() else return false
-  number > count or name != frame_name(number, count)
+  claim if numeral_in(name) is not none and not result {
+    any number in 1..=count { name == frame_name(number, count) }
+  }
+
+  numeral = numeral_in(name) else return false
+  number = numeral.to_int() else return true
+  not (1 <= number <= count and name == frame_name(number, count))
 }
 
 fn prepare_folder(folder: Path, count: FrameCount) {

@@ -1,5 +1,5 @@
 // These tests run the real main on a simulated machine.
-import server/scenarios { CommandResult, read_file_bytes, run_command }
+import server/scenarios { CommandResult, read_file, read_file_bytes, run_command, write_file }
 
 fn with_tool(scene: fn()) {
   scenarios.run(main, autostart: false, files: [("old/plate-0003.ppm", ""), ("file", "")], scene)
@@ -8,8 +8,28 @@ fn with_tool(scene: fn()) {
 expect frame_name(7, 300) == "plate-0007.ppm"
 expect frame_name(7, 12_000) == "plate-00007.ppm"
 
-expect not is_leftover("plate-0300.ppm", 300) and not is_leftover("notes.txt", 300)
-expect is_leftover("plate-0301.ppm", 300) and is_leftover("plate-00007.ppm", 300)
+test is_leftover {
+  "plate-0001.ppm", 300                 => false
+  "plate-0300.ppm", 300                 => false
+  "notes.txt", 300                      => false
+  "plate-.ppm", 300                     => false
+  "plate-best.ppm", 300                 => false
+  "plate-0301.png", 300                 => false
+  "plate-0301.ppm", 300                 => true
+  "plate-00007.ppm", 300                => true
+  "plate-7.ppm", 300                    => true
+  "plate-0000.ppm", 300                 => true
+  "plate--001.ppm", 300                 => true
+  "plate-+001.ppm", 300                 => true
+  "plate-99999999999999999999.ppm", 300 => true
+}
+
+test "a run's own frames are never leftovers, and its neighbors are" (before: u32, after: u32) {
+  (number, count) = (Int(before) + 1, Int(before) + 1 + Int(after))
+  expect not is_leftover(frame_name(number, count), count)
+  expect is_leftover(frame_name(0, count), count)
+  expect is_leftover(frame_name(count + 1, count), count)
+}
 
 const header = "P6\n1920 1080\n255\n"
 
@@ -48,6 +68,16 @@ test "it won't mix its frames with those of a longer run" with scenarios {
     stderr = "herds: plate-0003.ppm is left from another run; remove it, or use another folder\n"
     expect run_command("old --frames 2") == CommandResult { exit_code: 1, stderr }
     expect read_file_bytes("old/plate-0001.ppm") is none
+  })
+}
+
+test "it refuses a folder with a frame that no run of this length would write" with scenarios {
+  name = each("plate-0000.ppm", "plate-1.ppm", "plate-99999999999999999999.ppm")
+  with_tool(() => {
+    write_file("odd/{name}", "kept")
+    stderr = "herds: {name} is left from another run; remove it, or use another folder\n"
+    expect run_command("odd --frames 1") == CommandResult { exit_code: 1, stderr }
+    expect read_file("odd/{name}") == "kept" and read_file("odd/plate-0001.ppm") is none
   })
 }
 

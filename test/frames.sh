@@ -7,10 +7,14 @@ frame_bytes=$((17 + 1920 * 1080 * 3))
 # The whole default sequence, counted as it streams by.
 test "$("$PROGRAM" - | wc -c)" -eq $((300 * frame_bytes))
 
-# A folder gets the same frames as a pipe.
+# A folder gets the same frames as a pipe. An old frame is replaced, and other files are left alone.
+mkdir three
+echo stale > three/plate-0002.ppm
+echo mine > three/notes.txt
 "$PROGRAM" three --frames 3
-test "$(ls three | wc -l)" -eq 3
-test "$(cat three/* | cksum)" = "$("$PROGRAM" - --frames 3 | cksum)"
+test "$(ls three | wc -l)" -eq 4
+test "$(cat three/notes.txt)" = mine
+test "$(cat three/*.ppm | cksum)" = "$("$PROGRAM" - --frames 3 | cksum)"
 
 # The last plate depends on the seed, and not on the number of frames.
 "$PROGRAM" - --frames 1 | cmp - three/plate-0003.ppm
