@@ -60,6 +60,8 @@ pub fn Boat.choose_lane(edit self, plain: Plain, pasture: Pasture, daring: F64) 
 
 // Takes one step, as near to the wish as the ground and the other boats allow.
 pub fn Boat.walk(edit self, edit plain: Plain, pasture: Pasture, wish: Wish) {
+  claim (old plain.crust.furrows).is_prefix_of(plain.crust.furrows)
+
   from = @place(plain)
   wanted = if @shying > 0 { @escape } else { wish.toward }
   course = @open_course(plain, pasture, wanted)

@@ -19,9 +19,20 @@ pub type Crust {
   pub readonly patches: List<Patch>,
   pub readonly furrows: List<Int> = [],  // Their cells, in the order they were cut.
 } where patches.size == field.area
+  // The list has every furrow, once, and nothing else.
+  claim every cell in @furrows {
+    0 <= cell < field.area and @patches[cell].rust >= furrow_rust
+  }
+  claim every cell in 0..field.area {
+    if @patches[cell].rust >= furrow_rust { @furrows.has(cell) }
+  }
+  claim every i in 0..@furrows.size {
+    every j in 0..i { @furrows[j] != @furrows[i] }
+  }
 
 pub fn Crust.new() -> Crust {
   claim every patch in result.patches { patch == Patch {} }
+  claim result.furrows.is_empty()
 
   Crust { patches: List.filled(field.area, Patch {}) }
 }
@@ -44,6 +55,10 @@ pub fn Crust.graze(edit self, boats: Fleet, index: Int, bite: Bite) {
   claim every cell in 0..field.area {
     @patches[cell] == (old @patches)[cell] or boats.seabed.depths[cell] > grazer.kind.draft
   }
+
+  // New furrows go after the old ones, so the list is in the order that they were cut.
+  claim (old @furrows).is_prefix_of(@furrows)
+  claim every cell in 0..field.area { @patches[cell].rust >= (old @patches)[cell].rust }
 
   hull = boats.hulls[index]
   swath = hull.kind.reach * unit / 2

@@ -29,3 +29,25 @@ test "a furrow is listed once, when it's deep enough, and the keel's is first" {
   furrows = after_bites(40).furrows
   expect furrows.size == 5 and furrows[0] == field.index(100, 100)
 }
+
+test "boats that move list their furrows in the order they were cut, and a second pass adds none" {
+  var boats = Fleet(Seabed { depths: List.filled(field.area, 1000) }), crust = Crust()
+  for y in [200, 100] {
+    expect boats.launch(Hull {
+      kind: :skiff,
+      at: fleet.spot_near(field.center(field.index(50, y))),
+    })
+  }
+
+  // They take turns, two cells west and then back.
+  for x in [49, 48, 49, 50] {
+    for index, y in [200, 100] {
+      expect boats.step(index, fleet.spot_near(field.center(field.index(x, y))))
+      crust.graze(boats, index, Bite { crop: 0, rust: 100 })
+    }
+  }
+
+  expect crust.furrows == [(49, 200), (49, 100), (48, 200), (48, 100), (50, 200), (50, 100)].map(
+    ((x, y)) => field.index(x, y)
+  )
+}

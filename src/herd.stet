@@ -98,6 +98,8 @@ fn spacing(kind: Kind) -> Int { fleet.berth(kind) * 2 + 6 }
 
 // Moves each boat by one step.
 pub fn Herd.advance(edit self, edit plain: Plain, pasture: Pasture) {
+  claim (old plain.crust.furrows).is_prefix_of(plain.crust.furrows)
+
   if @rest > 0 {
     @rest -= 1
     return

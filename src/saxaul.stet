@@ -17,15 +17,17 @@ pub data Shrub { furrow: Size, cell: Int, rooted_at: Int, vigor: F64 }
 
 pub type Grove {
   pub readonly shrubs: List<Shrub> = [],
-  cut_at: List<Size> = [],  // The step in which each furrow appeared.
-  sown: Size = 0,           // How many of the furrows have had their chance.
+  pub readonly cut_at: List<Size> = [],  // The step in which each furrow appeared.
+  sown: Size = 0,                        // How many of the furrows have had their chance.
   rng: random.Rng,
 }
   claim @sown <= @cut_at.size
   claim every shrub in @shrubs {
     shrub.furrow < @sown and shrub.rooted_at - @cut_at[shrub.furrow] >= least_age
   }
-  claim every i in 1..@shrubs.size { @shrubs[i - 1].furrow < @shrubs[i].furrow }
+  claim every i in 0..@shrubs.size {
+    every j in 0..i { @shrubs[j].furrow < @shrubs[i].furrow }
+  }
 
 pub fn Grove.new(take rng: random.Rng) -> Grove { Grove { rng } }
 
@@ -34,6 +36,7 @@ pub fn Grove.tend(edit self, furrows: [Int], step: Size) {
   require furrows.size >= @cut_at.size
 
   claim @cut_at.size == furrows.size
+  claim @shrubs.size >= (old @shrubs).size
   claim every i, cut in @cut_at { cut == ((old @cut_at).get(i) else step) }
   claim every i, shrub in @shrubs {
     if i < (old @shrubs).size {

@@ -17,12 +17,25 @@ pub const last_step = 4500
 pub type Story {
   pub readonly plain: Plain,
   pub readonly grove: Grove,
-  pub readonly step: Int = 0,
+  pub readonly step: Size = 0,
   pastures: List<Pasture>,  // One for each kind, in order.
   herds: List<Herd>,
 }
+  // Every furrow has been dated, and the list runs from the oldest to the newest.
+  claim @grove.cut_at.size == @plain.crust.furrows.size
+  claim every cut in @grove.cut_at { cut < @step }
+  claim every i in 0..@grove.cut_at.size {
+    every j in 0..i { @grove.cut_at[j] <= @grove.cut_at[i] }
+  }
+  // Each shrub stands in the furrow that it names, and no date is in the future.
+  claim every shrub in @grove.shrubs {
+    @plain.crust.furrows.get(shrub.furrow) == shrub.cell and shrub.rooted_at < @step
+  }
 
 pub fn Story.new(seed: Int) -> Story {
+  claim result.step == 0
+  claim every patch in result.plain.crust.patches { patch == crust.Patch {} }
+
   sea = seabed.invent(seed)
   pastures = parallel.map(Kind.all, kind => Pasture(sea, kind))
   var plain = Plain { boats: Fleet(sea), crust: Crust(), rng: random.stream(seed, 1) }
@@ -34,27 +47,47 @@ pub fn Story.new(seed: Int) -> Story {
 }
 
 pub fn Story.advance_to(edit self, step: Int) {
-  while @step < step {
-    for index in 0..@herds.size {
-      pasture = @pastures[Int(@herds[index].kind)]
-      if @herds[index].is_hungry() {
-        rivals = @rivals_of(index)
-        @herds[index].seek_fresh_crust(@plain, pasture, rivals)
-      }
+  claim @step == max(step, old @step)
 
-      @herds[index].advance(edit @plain, pasture)
+  while @step < step { @take_step() }
+}
+
+fn Story.take_step(edit self) {
+  claim @step == old @step + 1
+
+  // A furrow's date is the step in which its rust came to be deep enough, and it never changes.
+  claim every i, cell in @plain.crust.furrows {
+    if (old @plain.crust.patches)[cell].rust < crust.furrow_rust {
+      @grove.cut_at[i] == old @step
+    } else {
+      (old @plain.crust.furrows).get(i) == cell and @grove.cut_at[i] == (old @grove.cut_at)[i]
+    }
+  }
+
+  move_herds(edit @herds, edit @plain, @pastures)
+  @grove.tend(@plain.crust.furrows, @step)
+  @step += 1
+}
+
+fn move_herds(edit herds: [Herd], edit plain: Plain, pastures: [Pasture]) {
+  claim (old plain.crust.furrows).is_prefix_of(plain.crust.furrows)
+
+  for index in 0..herds.size {
+    pasture = pastures[Int(herds[index].kind)]
+    if herds[index].is_hungry() {
+      rivals = rivals_of(herds, index, plain)
+      herds[index].seek_fresh_crust(plain, pasture, rivals)
     }
 
-    @grove.tend(@plain.crust.furrows, @step)
-    @step += 1
+    herds[index].advance(edit plain, pasture)
   }
 }
 
 // The ground that other herds of the same kind have claimed.
-fn Story.rivals_of(self, index: Int) -> List<Point> {
+fn rivals_of(herds: [Herd], index: Int, plain: Plain) -> List<Point> {
   var claims = List<Point>()
-  for i, other in @herds {
-    if i != index and other.kind == @herds[index].kind { claims.push(other.claimed_ground(@plain)) }
+  for i, other in herds {
+    if i != index and other.kind == herds[index].kind { claims.push(other.claimed_ground(plain)) }
   }
 
   claims
@@ -75,4 +108,16 @@ pub fn step_of_frame(number: Int, count: Int) -> Int {
   if number == count { return last_step }
   share = F64(number - 1) / F64(count - 1)
   (F64(last_step) * share * (0.4 + 0.6 * share)).to_int_clamped(0, last_step - 1)
+}
+
+// What mustn't happen: a shrub on open salt or in a fresh furrow, or one that has rooted out of
+// turn.
+pub proof fn shrubs_are_in_old_furrows(tale: Story, i: Int, later: Int) {
+  require 0 <= i <= later < tale.grove.shrubs.size
+
+  spec shrub = tale.grove.shrubs[i]
+  spec cut = tale.grove.cut_at[shrub.furrow]
+  claim tale.plain.crust.patches[shrub.cell].rust >= crust.furrow_rust
+  claim tale.step - cut > 2300
+  claim cut <= tale.grove.cut_at[tale.grove.shrubs[later].furrow]
 }
