@@ -10,6 +10,18 @@ import ./pasture { Pasture }
 // What all the boats share.
 pub data Plain { boats: Fleet, crust: Crust, rng: random.Rng }
 
+// What no amount of walking changes: the sea, the boats that there are, the furrows that have been
+// cut, and that the chart tells no lie.
+pub spec fn carries_on(before: Plain, after: Plain) -> Bool {
+  identical(after.boats.seabed, before.boats.seabed)
+    and after.boats.hulls.size == before.boats.hulls.size
+    and (every i, hull in after.boats.hulls { hull.kind == before.boats.hulls[i].kind })
+    and before.crust.furrows.is_prefix_of(after.crust.furrows)
+    and if crust.is_true_to(before.crust, before.boats.seabed) {
+      crust.is_true_to(after.crust, after.boats.seabed)
+    }
+}
+
 pub data Boat {
   index: Int,  // Its hull's position in the fleet.
   heading: Point,
@@ -60,7 +72,21 @@ pub fn Boat.choose_lane(edit self, plain: Plain, pasture: Pasture, daring: F64) 
 
 // Takes one step, as near to the wish as the ground and the other boats allow.
 pub fn Boat.walk(edit self, edit plain: Plain, pasture: Pasture, wish: Wish) {
-  claim (old plain.crust.furrows).is_prefix_of(plain.crust.furrows)
+  claim carries_on(old plain, plain)
+
+  // Only this boat moves, by a stride at most, and the salt changes only where it then stands.
+  claim every i, hull in plain.boats.hulls {
+    if i == @index {
+      fleet.is_within(hull.at.x, hull.at.y, fleet.stride, (old plain.boats.hulls)[i].at)
+    } else {
+      hull == (old plain.boats.hulls)[i]
+    }
+  }
+
+  claim every cell in 0..field.area {
+    plain.crust.patches[cell] == (old plain.crust.patches)[cell]
+      or crust.is_under(cell, plain.boats.hulls[@index])
+  }
 
   from = @place(plain)
   wanted = if @shying > 0 { @escape } else { wish.toward }

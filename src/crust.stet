@@ -1,6 +1,7 @@
 // The salt crust, and the marks that grazing leaves in it. The chart is drawn from this alone.
 import ./field
 import ./fleet { Fleet, Hull, is_in_berth, unit }
+import ./seabed { Seabed }
 import ./species { Kind }
 
 // A patch's crust is gone when this much of it has been cropped.
@@ -38,8 +39,15 @@ pub fn Crust.new() -> Crust {
 }
 
 // Whether the middle of a cell is in a hull's berth.
-spec fn is_under(cell: Int, hull: Hull) -> Bool {
+pub spec fn is_under(cell: Int, hull: Hull) -> Bool {
   is_in_berth(cell % field.width * unit + unit / 2, cell / field.width * unit + unit / 2, hull)
+}
+
+// Every mark is on ground where the kind whose color it has could have floated.
+pub spec fn is_true_to(marks: Crust, sea: Seabed) -> Bool {
+  every cell in 0..field.area {
+    marks.patches[cell] == Patch {} or sea.depths[cell] > marks.patches[cell].kind.draft
+  }
 }
 
 // One of the fleet's boats crops a swath as wide as its beam, and leaves rust along its keel.
@@ -55,6 +63,12 @@ pub fn Crust.graze(edit self, boats: Fleet, index: Int, bite: Bite) {
   claim every cell in 0..field.area {
     @patches[cell] == (old @patches)[cell] or boats.seabed.depths[cell] > grazer.kind.draft
   }
+
+  claim every cell in 0..field.area {
+    @patches[cell].kind == (old @patches)[cell].kind or @patches[cell].kind == grazer.kind
+  }
+
+  claim if is_true_to(old self, boats.seabed) { is_true_to(self, boats.seabed) }
 
   // New furrows go after the old ones, so the list is in the order that they were cut.
   claim (old @furrows).is_prefix_of(@furrows)

@@ -1,5 +1,3 @@
-import ./seabed { Seabed }
-
 // The crust after a seiner has taken some bites in the middle of the cell (100, 100).
 fn after_bites(count: Int) -> Crust {
   var boats = Fleet(Seabed { depths: List.filled(field.area, 1000) }), crust = Crust()

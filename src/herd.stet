@@ -98,7 +98,7 @@ fn spacing(kind: Kind) -> Int { fleet.berth(kind) * 2 + 6 }
 
 // Moves each boat by one step.
 pub fn Herd.advance(edit self, edit plain: Plain, pasture: Pasture) {
-  claim (old plain.crust.furrows).is_prefix_of(plain.crust.furrows)
+  claim boat.carries_on(old plain, plain)
 
   if @rest > 0 {
     @rest -= 1

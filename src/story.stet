@@ -21,6 +21,7 @@ pub type Story {
   pastures: List<Pasture>,  // One for each kind, in order.
   herds: List<Herd>,
 }
+  claim crust.is_true_to(@plain.crust, @plain.boats.seabed)
   // Every furrow has been dated, and the list runs from the oldest to the newest.
   claim @grove.cut_at.size == @plain.crust.furrows.size
   claim every cut in @grove.cut_at { cut < @step }
@@ -34,6 +35,7 @@ pub type Story {
 
 pub fn Story.new(seed: Int) -> Story {
   claim result.step == 0
+  claim last seabed.invent(seed) returned sea and identical(result.plain.boats.seabed, sea)
   claim every patch in result.plain.crust.patches { patch == crust.Patch {} }
 
   sea = seabed.invent(seed)
@@ -48,12 +50,19 @@ pub fn Story.new(seed: Int) -> Story {
 
 pub fn Story.advance_to(edit self, step: Int) {
   claim @step == max(step, old @step)
+  claim boat.carries_on(old @plain, @plain)
+
+  // Walking is the only way to move a hull or to mark the salt.
+  claim never uses Fleet.step except [boat.Boat.walk]
+  claim never uses Crust.graze except [boat.Boat.walk]
+  claim never uses Fleet.launch
 
   while @step < step { @take_step() }
 }
 
 fn Story.take_step(edit self) {
   claim @step == old @step + 1
+  claim boat.carries_on(old @plain, @plain)
 
   // A furrow's date is the step in which its rust came to be deep enough, and it never changes.
   claim every i, cell in @plain.crust.furrows {
@@ -70,7 +79,7 @@ fn Story.take_step(edit self) {
 }
 
 fn move_herds(edit herds: [Herd], edit plain: Plain, pastures: [Pasture]) {
-  claim (old plain.crust.furrows).is_prefix_of(plain.crust.furrows)
+  claim boat.carries_on(old plain, plain)
 
   for index in 0..herds.size {
     pasture = pastures[Int(herds[index].kind)]
