@@ -26,6 +26,13 @@ const wheelhouse: Outline = outline.parse("-0.6,-0.18 -0.1,-0.18 -0.1,0.18 -0.6,
 const boom: Outline = outline.parse("0.1,0 0.7,0")
 
 pub fn draw_trails(edit sheet: Canvas, marks: Crust) {
+  // Ink goes only on a pixel whose own patch of salt has been marked.
+  claim before Canvas.blend(_, x, y, _, _) {
+    field.has(x - plate.plain_left, y - plate.plain_top)
+      and marks.patches[(y - plate.plain_top) * field.width + x - plate.plain_left]
+        != crust.Patch {}
+  }
+
   for cell, patch in marks.patches {
     if patch.cropped == 0 and patch.rust == 0 { continue }
     (x, y) = (plate.plain_left + cell % field.width, plate.plain_top + cell / field.width)
@@ -67,7 +74,14 @@ fn draw_branch(edit sheet: Canvas, from: Point, angle: F64, length: F64, forks: 
   }
 }
 
-pub fn draw_boat(edit sheet: Canvas, boat: Sighting) {
+pub fn draw_boats(edit sheet: Canvas, boats: [Sighting]) {
+  claim draw_boat.calls.size == boats.size
+  claim before draw_boat(_, boat) { identical(boat, boats[draw_boat.calls.size]) }
+
+  for boat in boats { draw_boat(edit sheet, boat) }
+}
+
+fn draw_boat(edit sheet: Canvas, boat: Sighting) {
   kind = boat.hull.kind
   hull = placed(deck, boat)
   shadow = point(0.1, 0.12) * F64(kind.reach)

@@ -4,11 +4,18 @@ import ./captions
 import ./chart
 import ./margin
 import ./plate
+import ./seabed
 import ./shore
 import ./story { Story }
 
 // All that's the same in every frame of a sequence.
 pub fn background(seed: Int) -> Canvas {
+  claim margin.draw called
+  claim captions.draw_standing(seed: seed) called
+
+  // It has no sea to draw from.
+  claim never uses seabed.invent
+
   var sheet = plate.blank()
   margin.draw(edit sheet)
   captions.draw_standing(edit sheet, seed)
@@ -21,11 +28,38 @@ pub fn draw(edit sheet: Canvas, edit tale: Story, number: Int, count: Int) {
 
   claim if number < count { shore.draw never called }
   claim if number == count { shore.draw called }
+  claim tale.step == max(story.step_of_frame(number, count), old tale.step)
+
+  // Each layer is drawn once, from the story as it then stands.
+  claim captions.draw_chapter.calls.size == 1 and chart.draw_trails.calls.size == 1
+  claim chart.draw_shrubs.calls.size == 1 and chart.draw_boats.calls.size == 1
+  claim every captions.draw_chapter(_, step) returned _ { step == tale.step }
+  claim every chart.draw_trails(_, marks) returned _ { identical(marks, tale.plain.crust) }
+  claim every chart.draw_shrubs(_, shrubs, step) returned _ {
+    identical(shrubs, tale.grove.shrubs) and step == tale.step
+  }
+
+  claim every chart.draw_boats(_, boats) returned _ {
+    boats.size == tale.plain.boats.hulls.size
+      and every i, boat in boats { boat.hull == tale.plain.boats.hulls[i] }
+  }
+
+  claim every shore.draw(_, sea) returned _ { identical(sea, tale.plain.boats.seabed) }
+
+  // Nothing else puts ink on the plate, and of these only the shore is given the seabed.
+  claim never uses seabed.invent
+  claim never uses Canvas.blend except [
+    captions.draw_chapter,
+    chart.draw_trails,
+    chart.draw_shrubs,
+    chart.draw_boats,
+    shore.draw,
+  ]
 
   tale.advance_to(story.step_of_frame(number, count))
   captions.draw_chapter(edit sheet, tale.step)
   chart.draw_trails(edit sheet, tale.plain.crust)
   chart.draw_shrubs(edit sheet, tale.grove.shrubs, tale.step)
   if number == count { shore.draw(edit sheet, tale.plain.boats.seabed) }
-  for sighting in tale.sightings() { chart.draw_boat(edit sheet, sighting) }
+  chart.draw_boats(edit sheet, tale.sightings())
 }

@@ -1,11 +1,17 @@
 // The command: reads the options, and writes the frames to a folder or to standard output.
 import cli
 import io
+import ./canvas { Canvas }
 import ./frame
+import ./seabed
 import ./story { Story }
 
 // Saving a frame is the only way that a file is changed, so nothing is ever deleted.
 claim never uses files except [files.read, io.make_folders, io.save]
+
+// There's one sea, which is the story's, and only the frame module's layers put ink on a plate.
+claim never uses seabed.invent except [Story.new]
+claim never uses Canvas.blend except [frame.background, frame.draw]
 
 type FrameCount = Int where it >= 1, "must be at least 1"
 

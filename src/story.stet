@@ -103,16 +103,33 @@ fn rivals_of(herds: [Herd], index: Int, plain: Plain) -> List<Point> {
 }
 
 pub fn Story.sightings(self) -> List<Sighting> {
-  @herds.flat_map(group => group.members.map(member => Sighting {
-    hull: @plain.boats.hulls[member.boat.index],
-    heading: member.boat.heading,
-  }))
+  // Each boat is seen once, where it stands.
+  claim result.size == @plain.boats.hulls.size
+  claim every i, sighting in result { sighting.hull == @plain.boats.hulls[i] }
+
+  List.filled_by(@plain.boats.hulls.size, index => Sighting {
+    hull: @plain.boats.hulls[index],
+    heading: @heading_of(index),
+  })
+}
+
+fn Story.heading_of(self, index: Int) -> Point {
+  for group in @herds {
+    if group.members.first_where(member => member.boat.index == index) is some(member) {
+      return member.boat.heading
+    }
+  }
+
+  panic("every hull belongs to a herd")
 }
 
 // The step that a frame shows. Frames count from 1. Time gathers speed, so that the herds can be
 // watched as they set out.
 pub fn step_of_frame(number: Int, count: Int) -> Int {
   require 1 <= number <= count
+
+  claim 0 <= result <= last_step
+  claim (result == last_step) == (number == count)
 
   if number == count { return last_step }
   share = F64(number - 1) / F64(count - 1)
