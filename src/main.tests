@@ -45,16 +45,22 @@ fn count_blue(pixels: [u8]) -> Int {
 // The rows at the foot of a plate, which hold the caption that says the seabed is imagined.
 fn foot(ppm: [u8]) -> [u8] { ppm.last_items(1920 * 50 * 3) }
 
-test "every frame is saved with its caption, and only the last has any blue" with scenarios {
+test "every frame is saved as drawn, with its caption, and only the last has any blue"
+    with scenarios {
   set_time_limit(120s)
   with_tool(() => {
     expect run_command("new --frames 3 --seed 42") == CommandResult {}
-    captioned = frame.background(42).ppm()
+    background = frame.background(42)
+    captioned = background.ppm()
+    var tale = Story(42)
     expect foot(captioned) != foot(frame.background(43).ppm())
     for number in 1..=3 {
       ppm = read_file_bytes("new/plate-000{number}.ppm") else panic("frame {number} is missing")
       expect ppm.starts_with(header) and ppm.size == header.size + 1920 * 1080 * 3
       expect foot(ppm) == foot(captioned)
+      var sheet = copy background
+      frame.draw(edit sheet, edit tale, number, 3)
+      expect ppm == sheet.ppm()
       blue = count_blue(ppm[header.size..])
       expect if number == 3 { 4_000 < blue < 20_000 } else { blue == 0 }
     }
