@@ -1,3 +1,4 @@
+import /test/inspection { edge_of }
 import ./field
 
 expect step_of_frame(1, 300) == 0 and step_of_frame(300, 300) == last_step
@@ -15,10 +16,34 @@ test "the story opens on unmarked salt, with every kind of boat, and soon all ha
   before = tale.sightings()
   expect tale.plain.crust.patches.all(patch => patch == crust.Patch {})
   expect before.size == tale.plain.boats.hulls.size
+
+  // Each hull is walked by just one member of one herd, so it takes just one stride in a step.
+  walkers = tale.herds.flat_map(group => group.members.map(member => member.boat))
+  expect walkers.map(walker => walker.index).sorted() == List.filled_by(before.size, i => i)
+  expect walkers.all(walker => before[walker.index].heading == walker.heading)
   expect Kind.all.all(kind => before.any(boat => boat.hull.kind == kind))
 
   tale.advance_to(200)
   expect tale.plain.boats.hulls.all(hull => before.all(boat => boat.hull != hull))
+}
+
+test "the inspection finds a chart unfinished when it is" {
+  set_time_limit(120s)
+  var tale = Story(1960)
+  findings = inspection.watch(edit tale, 300)
+  expect findings.contours.all(share => 50 < share < 700)
+  expect findings.shore < 700 and findings.widest_shore_gap > 50
+}
+
+test "the inspection finds a jam that has since cleared, though the boat kept shuffling" {
+  skiff_at = [100.0, 108.0, 111.0].map(x => [
+    fleet.Hull { kind: :skiff, at: fleet.spot_near(outline.point(x, 100)) },
+  ])
+
+  var jams = inspection.JamWatch(skiff_at[0], 0)
+  for step in 1..=700 { jams.look(skiff_at[step % 2], step) }
+  for step in 701..900 { jams.look(skiff_at[step % 2 * 2], step) }
+  expect jams.longest == 700
 }
 
 // Whether at least `percent` of the items pass a test.
@@ -26,18 +51,13 @@ fn mostly<T>(items: [T], percent: Int, passes: fn(T) -> Bool) -> Bool {
   items.size > 0 and items.count(item => passes(item)) * 100 >= items.size * percent
 }
 
-// The cells of a region that lie beside one that's outside it.
-fn edge_of(is_inside: fn(Int) -> Bool) -> List<Int> {
-  List
-    .filled_by(field.area, cell => cell)
-    .filter(cell => is_inside(cell) and field.neighbors(cell).any(next => not is_inside(next)))
-}
-
 // This compares the trails with the seabed's own depths, and asks nothing of the pastures.
 test "in the end the trails are depth contours, and show the whole sea" {
   set_time_limit(120s)
   var tale = Story(each(1960, 1, -77))
-  tale.advance_to(last_step)
+  findings = inspection.watch(edit tale, last_step)
+  expect findings.contours.all(share => share >= 900)
+
   (depths, patches) = (tale.plain.boats.seabed.depths, tale.plain.crust.patches)
   cells = List.filled_by(field.area, cell => cell)
   expect cells.all(cell => depths[cell] > 0 or patches[cell] == crust.Patch {})

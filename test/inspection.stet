@@ -1,0 +1,116 @@
+// Watches a story from start to finish, and measures how well it went. It judges by the seabed's
+// own depths, and asks nothing of the pastures or the herds.
+import /src/field
+import /src/fleet { Hull }
+import /src/species { Kind }
+import /src/story { Story }
+
+// Shares are in thousandths.
+pub data Findings {
+  longest_jam: Int,  // The most steps that any boat has spent within one berth's width of a place.
+  contours: List<Int>,  // For each kind, the share of its depth's contour that its furrows show.
+  on_contour: Int,  // The least share of any kind's furrows that lie near its own depth.
+  shore: Int,  // The share of the shore that's within 15 cells of a furrow.
+  widest_shore_gap: Int,  // The most cells from any part of the shore, or a harbor, to a furrow.
+}
+
+const steps_between_looks = 10
+const furrow_rust = 100
+
+// Runs a story on as far as a step.
+pub fn watch(edit tale: Story, last_step: Int) -> Findings {
+  var jams = JamWatch(tale.plain.boats.hulls, tale.step)
+  while tale.step < last_step {
+    tale.advance_to(min(tale.step + steps_between_looks, last_step))
+    jams.look(tale.plain.boats.hulls, tale.step)
+  }
+
+  (sea, patches) = (tale.plain.boats.seabed, tale.plain.crust.patches)
+  furrows = cells_where(cell => patches[cell].rust >= furrow_rust)
+  var contours = List<Int>(), on_contour = 1000
+  for kind in Kind.all {
+    to_trail =
+      field.distances(cell => patches[cell].rust >= furrow_rust and patches[cell].kind == kind)
+    contours.push(
+      share(open_contour(sea.depths, kind), cell => to_trail[cell] < F64(kind.reach + 10))
+    )
+    trail = furrows.filter(cell => patches[cell].kind == kind)
+    on_contour = min(on_contour, share(trail, cell => 0 < sea.depths[cell] - kind.draft < 250))
+  }
+
+  to_furrow = field.distances(cell => patches[cell].rust >= furrow_rust)
+  shore = edge_of(cell => sea.depths[cell] > 0)
+  landmarks = shore + sea.harbors.map(harbor => field.cell_at(harbor))
+  Findings {
+    longest_jam: jams.longest,
+    contours,
+    on_contour,
+    shore: share(shore, cell => to_furrow[cell] < 15.0),
+    widest_shore_gap: landmarks.map(cell => to_furrow[cell].ceil().to_int_clamped()).max() else 0,
+  }
+}
+
+// For each hull, where it was when it last got clear of a place, and the step.
+pub type JamWatch { marks: List<(Hull, Int)>, pub readonly longest: Int = 0 }
+
+pub fn JamWatch.new(hulls: [Hull], step: Int) -> JamWatch {
+  JamWatch { marks: hulls.map(hull => (hull, step)) }
+}
+
+// Even the smallest hollow's circuit is wider than a berth, so circling in one isn't a jam.
+pub fn JamWatch.look(edit self, hulls: [Hull], step: Int) {
+  for i, hull in hulls {
+    (before, since) = @marks[i]
+    if (hull.at.point() - before.at.point()).length() > F64(2 * fleet.berth(hull.kind)) {
+      @marks[i] = (hull, step)
+    } else {
+      @longest = max(@longest, step - since)
+    }
+  }
+}
+
+// The line where a kind's keel would touch, but for two parts that NOTES.md lets off: creeks too
+// narrow for two such boats to pass, and hollows too small to feed a herd.
+pub fn open_contour(depths: [Int], kind: Kind) -> List<Int> {
+  berth = fleet.berth(kind)
+  room = F64(2 * berth + 3)
+  to_shoal = field.distances(cell => depths[cell] <= kind.draft)
+  is_open = without_specks(to_shoal.map(distance => distance >= room), 4 * berth * berth)
+  to_open = field.distances(cell => is_open[cell])
+  edge_of(cell => depths[cell] > kind.draft).filter(cell => to_open[cell] <= room + 1.0)
+}
+
+// Keeps the connected groups that have at least `least` cells.
+fn without_specks(take is_unseen: List<Bool>, least: Int) -> List<Bool> {
+  var is_kept = List.filled(field.area, false)
+  for start in 0..field.area {
+    if not is_unseen[start] { continue }
+    var group: List<Int> = [start], done = 0
+    is_unseen[start] = false
+    while done < group.size {
+      for cell in field.neighbors(group[done]) {
+        if replace(edit is_unseen[cell], false) { group.push(cell) }
+      }
+
+      done += 1
+    }
+
+    for cell in group { is_kept[cell] = group.size >= least }
+  }
+
+  is_kept
+}
+
+fn cells_where(passes: fn(Int) -> Bool) -> List<Int> {
+  List.filled_by(field.area, cell => cell).filter(cell => passes(cell))
+}
+
+// The cells of a region that lie beside one that's outside it.
+pub fn edge_of(is_inside: fn(Int) -> Bool) -> List<Int> {
+  cells_where(cell => is_inside(cell) and field.neighbors(cell).any(next => not is_inside(next)))
+}
+
+// No cells at all count as a share of none, so that nothing passes for being empty.
+fn share(cells: [Int], passes: fn(Int) -> Bool) -> Int {
+  cells.count(cell => passes(cell)) * 1000 / max(cells.size, 1)
+}
