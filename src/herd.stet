@@ -21,6 +21,8 @@ pub type Herd {
   route: List<Point> = [],
   bareness: F64 = 0.0,  // How much of the crust that the elder has lately met was already cropped.
   steps_grazed: Int = 0,  // Since it last thought of moving on.
+  milestone: Point,  // Where the elder was when it last got somewhere.
+  steps_since_milestone: Int = 0,
 }
 
 // The elder sheds the most rust, so its line is the contour, and the others' lines shade it.
@@ -87,6 +89,7 @@ fn gather_herd(edit plain: Plain, pasture: Pasture, home: Point, size: Int) -> H
     members,
     trail: trail.map(place => Footstep { at: place }),
     rest: plain.rng.below(60),
+    milestone: home,
   }
 }
 
@@ -161,6 +164,10 @@ fn Herd.lead(edit self, plain: Plain, pasture: Pasture) -> Wish {
   }
 
   @members[0].footstep = @trail.size - 1
+  @steps_since_milestone += 1
+  if (at - @milestone).length() > F64(spacing(@kind)) {
+    (@milestone, @steps_since_milestone) = (at, 0)
+  }
 
   // The elder slows down for stragglers, but never stops, in case it's what is in their way.
   file_length = @members[0].footstep - @members[@members.size - 1].footstep
@@ -196,6 +203,12 @@ fn Herd.follow(edit self, rank: Int, plain: Plain, pasture: Pasture) -> Wish {
   nearest = way_ahead.find_min_by(footstep => (footstep.at - at).length_squared())
   @members[rank].footstep += nearest else panic("a member is on the trail")
 
+  // Where there's no room to stand aside, as in the neck of a bay, the young have to back out.
+  from_elder = at - @members[0].boat.place(plain)
+  if @is_elder_stalled() and from_elder.length() < F64(spacing(@kind)) * 3.0 {
+    return Wish { toward: from_elder.normalize_or_zero(), haste: 1.0, bite: boat.nibble }
+  }
+
   if @is_in_elders_way(rank, plain) { return @stand_aside(at, plain, pasture) }
 
   // It never quite stops, since that would block the herds behind.
@@ -215,12 +228,15 @@ fn Herd.follow(edit self, rank: Int, plain: Plain, pasture: Pasture) -> Wish {
   }
 }
 
+fn Herd.is_elder_stalled(self) -> Bool {
+  F64(@steps_since_milestone) * @kind.pace > 2.5 * F64(spacing(@kind))
+}
+
+// A follower that's far back on the trail can be in the way too, if the elder has doubled back.
 fn Herd.is_in_elders_way(self, rank: Int, plain: Plain) -> Bool {
   elder = @members[0].boat
   from_elder = @members[rank].boat.place(plain) - elder.place(plain)
-  @members[rank].footstep > @trail.size - spacing(@kind) / 2
-    and from_elder.length() < F64(spacing(@kind)) * 1.5
-    and from_elder.dot(elder.heading) > 0.0
+  from_elder.length() < F64(spacing(@kind)) * 1.5 and from_elder.dot(elder.heading) > 0.0
 }
 
 // A follower moves off to one side and drops back. Near a shoal, only the seaward side has room.

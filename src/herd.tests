@@ -68,3 +68,33 @@ test "it stays where it is if rivals have claimed the rest" {
   for _ in 0..300 { herd.advance(edit plain, pasture) }
   expect herd.members.all(member => distance_from_middle(member.boat.place(plain)) < 70.0)
 }
+
+// Two skiffs on the east side of the bowl, with the elder in front.
+fn pair(edit plain: Plain, pasture: Pasture) -> Herd {
+  gather_herd(edit plain, pasture, middle + point(188, 0), 2) else panic("there's room")
+}
+
+test "a follower stands aside for an elder that has doubled back" {
+  var plain = plain_of(bowl())
+  pasture = Pasture(plain.boats.seabed, :skiff)
+  var herd = pair(edit plain, pasture)
+  at = herd.members[1].boat.place(plain)
+  expect herd.follow(1, plain, pasture).bite == followers_bite
+
+  herd.members[0].boat.heading = -herd.members[0].boat.heading
+  expect herd.follow(1, plain, pasture).toward.dot(pasture.seaward(at)) > 0.9
+}
+
+test "a follower backs away from an elder that's getting nowhere, and not from one that's moving" {
+  var plain = plain_of(bowl())
+  pasture = Pasture(plain.boats.seabed, :skiff)
+  var herd = pair(edit plain, pasture)
+  to_elder = herd.members[0].boat.place(plain) - herd.members[1].boat.place(plain)
+
+  // The elder means to walk each time, but isn't moved.
+  for _ in 0..60 { _ = herd.lead(plain, pasture) }
+  expect herd.follow(1, plain, pasture).toward.dot(to_elder.normalize_or_zero()) < -0.99
+
+  for _ in 0..200 { herd.advance(edit plain, pasture) }
+  expect not herd.is_elder_stalled() and herd.follow(1, plain, pasture).bite == followers_bite
+}
