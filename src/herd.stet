@@ -22,7 +22,7 @@ pub type Herd {
   bareness: F64 = 0.0,  // How much of the crust that the elder has lately met was already cropped.
   steps_grazed: Int = 0,  // Since it last thought of moving on.
   milestone: Point,  // Where the elder was when it last got somewhere.
-  steps_since_milestone: Int = 0,
+  effort: F64 = 0.0,  // How far the elder has tried to walk since then.
 }
 
 // The elder sheds the most rust, so its line is the contour, and the others' lines shade it.
@@ -34,6 +34,7 @@ const hungry = 120.0
 const untouched = 12.0
 const steps_between_searches = 400
 const rivals_distance = 120.0
+const longest_stretch = 1500  // How far back along fresh crust a herd looks for its start.
 
 // Scatters herds over a pasture, so that each separate basin has at least one. The first herds
 // start in or off the harbors.
@@ -64,8 +65,7 @@ fn gather_herd(edit plain: Plain, pasture: Pasture, home: Point, size: Int) -> H
   kind = pasture.kind
   var trail: List<Point> = [home], at = home
   for _ in 0..(size - 1) * spacing(kind) {
-    correction = ((boat.inmost_lane - pasture.slack_at(at)) / 2.0).clamp(-1.0, 1.0)
-    at += pasture.seaward(at) * correction - pasture.alongshore(at)
+    at = step_back(at, pasture)
     trail.insert(0, at)
   }
 
@@ -91,6 +91,12 @@ fn gather_herd(edit plain: Plain, pasture: Pasture, home: Point, size: Int) -> H
     rest: plain.rng.below(60),
     milestone: home,
   }
+}
+
+// Goes about one cell back along the elder's lane, against the way that boats graze it.
+fn step_back(at: Point, pasture: Pasture) -> Point {
+  correction = ((boat.inmost_lane - pasture.slack_at(at)) / 2.0).clamp(-1.0, 1.0)
+  at + (pasture.seaward(at) * correction - pasture.alongshore(at))
 }
 
 // The most spare water, in centimeters, that a young boat will put up with under its keel.
@@ -134,12 +140,33 @@ pub fn Herd.seek_fresh_crust(edit self, plain: Plain, pasture: Pasture, rivals: 
   survey = pasture.survey(@members[0].boat.place(plain), field.width)
   found = survey.cells.find_where(cell => {
     pasture.is_grazing(cell)
-      and bareness_around(cell, plain, pasture) < untouched
+      and is_fresh(field.center(cell), plain, pasture)
       and rivals.all(rival => (rival - field.center(cell)).length() > rivals_distance)
-  })
+  }) else return
 
-  @route = survey.way_back(found else return)
+  start = start_of_stretch(field.center(survey.cells[found]), plain, pasture)
+  goal = survey.cells.find_min_by(cell => (field.center(cell) - start).length_squared())
+  @route = survey.way_back(goal else panic("a survey has a cell"))
   @bareness = 0.0
+}
+
+// Boats graze in just one direction, so a herd that came to the wrong end of a stretch of fresh
+// crust would walk straight out of it. A whole untouched loop can be started anywhere.
+fn start_of_stretch(within: Point, plain: Plain, pasture: Pasture) -> Point {
+  var at = within
+  for _ in 0..longest_stretch {
+    at = step_back(at, pasture)
+    if not is_fresh(at, plain, pasture) {
+      for _ in 0..4 { at += pasture.alongshore(at) }
+      return at
+    }
+  }
+
+  within
+}
+
+fn is_fresh(at: Point, plain: Plain, pasture: Pasture) -> Bool {
+  bareness_around(field.cell_at(at), plain, pasture) < untouched
 }
 
 // The most that's been cropped along a short stretch of the elder's lane. Neither one fresh speck
@@ -164,14 +191,15 @@ fn Herd.lead(edit self, plain: Plain, pasture: Pasture) -> Wish {
   }
 
   @members[0].footstep = @trail.size - 1
-  @steps_since_milestone += 1
-  if (at - @milestone).length() > F64(spacing(@kind)) {
-    (@milestone, @steps_since_milestone) = (at, 0)
-  }
 
   // The elder slows down for stragglers, but never stops, in case it's what is in their way.
   file_length = @members[0].footstep - @members[@members.size - 1].footstep
   haste = if file_length > @members.size * spacing(@kind) * 2 { 0.5 } else { 0.9 }
+  @effort += haste * @kind.pace
+  if (at - @milestone).length() > F64(spacing(@kind)) { (@milestone, @effort) = (at, 0.0) }
+
+  // There's no use in pushing on, against the herds that graze there, to crust that's gone.
+  if @route.first() is some(goal) and not is_fresh(goal, plain, pasture) { @route.clear() }
   if @next_waypoint(at, pasture) is some(waypoint) {
     return Wish { toward: (waypoint - at).normalize_or_zero(), haste, bite: boat.nibble }
   }
@@ -200,8 +228,16 @@ fn Herd.follow(edit self, rank: Int, plain: Plain, pasture: Pasture) -> Wish {
 
   // Looking well ahead lets it skip any tangle that the elder walked in a crowd.
   way_ahead = @trail[@members[rank].footstep..].first_items(spacing(@kind) * 3)
-  nearest = way_ahead.find_min_by(footstep => (footstep.at - at).length_squared())
-  @members[rank].footstep += nearest else panic("a member is on the trail")
+  @members[rank].footstep += nearest_footstep(way_ahead, at)
+
+  // One that's cut off from the trail by a shoal follows that around, and picks up the trail
+  // anywhere.
+  rest_of_trail = @trail[@members[rank].footstep..]
+  if not rest_of_trail.first_items(spacing(@kind))
+      .any(footstep => pasture.is_clear(at, footstep.at)) {
+    @members[rank].footstep += nearest_footstep(rest_of_trail, at)
+    return Wish { toward: follower.grazing_course(plain, pasture), haste: 1.25, bite: boat.nibble }
+  }
 
   // Where there's no room to stand aside, as in the neck of a bay, the young have to back out.
   from_elder = at - @members[0].boat.place(plain)
@@ -228,9 +264,12 @@ fn Herd.follow(edit self, rank: Int, plain: Plain, pasture: Pasture) -> Wish {
   }
 }
 
-fn Herd.is_elder_stalled(self) -> Bool {
-  F64(@steps_since_milestone) * @kind.pace > 2.5 * F64(spacing(@kind))
+fn nearest_footstep(trail: [Footstep], at: Point) -> Int {
+  trail.find_min_by(footstep => (footstep.at - at).length_squared())
+    else panic("a member is on the trail")
 }
+
+fn Herd.is_elder_stalled(self) -> Bool { @effort > 1.5 * F64(spacing(@kind)) }
 
 // A follower that's far back on the trail can be in the way too, if the elder has doubled back.
 fn Herd.is_in_elders_way(self, rank: Int, plain: Plain) -> Bool {

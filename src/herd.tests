@@ -98,3 +98,45 @@ test "a follower backs away from an elder that's getting nowhere, and not from o
   for _ in 0..200 { herd.advance(edit plain, pasture) }
   expect not herd.is_elder_stalled() and herd.follow(1, plain, pasture).bite == followers_bite
 }
+
+test "a follower that has lost the trail beyond a shoal rejoins its herd" {
+  var plain = plain_of(round_sea(r => if r < 150.0 or 160.0 < r < 250.0 { 500.0 } else { 0.0 }))
+  pasture = Pasture(plain.boats.seabed, :skiff)
+  var herd = gather_herd(edit plain, pasture, middle + point(142, 0), 2) else panic("there's room")
+
+  // Its part of the trail now lies on the far side of a bank.
+  herd.trail = List.filled(100, Footstep { at: middle + point(200, 0) }) + herd.trail
+  for _ in 0..600 { herd.advance(edit plain, pasture) }
+  gap = herd.members[0].boat.place(plain) - herd.members[1].boat.place(plain)
+  expect herd.members[1].footstep > 100 and gap.length() < 30.0
+}
+
+// Has another herd graze the ring's outer shore, starting from a place on it.
+fn graze_outer_shore(edit plain: Plain, pasture: Pasture, from: Point, steps: Int) {
+  var other = gather_herd(edit plain, pasture, from, 3) else panic("there's room")
+  for _ in 0..steps { other.advance(edit plain, pasture) }
+}
+
+test "a hungry herd makes for the start of a stretch of fresh crust, wherever it's nearest" {
+  var plain = plain_of(ring())
+  pasture = Pasture(plain.boats.seabed, :skiff)
+  var herd = herd_on_islet(edit plain, pasture)
+  graze_outer_shore(edit plain, pasture, middle + point(each(-112.0, 112.0), 0), 400)
+  herd.seek_fresh_crust(plain, pasture, [])
+
+  left_off = plain.boats.hulls[3].at.point()
+  expect (herd.claimed_ground(plain) - left_off).length() < 15.0
+}
+
+test "it gives up a journey to crust that others have cropped in the meantime" {
+  var plain = plain_of(ring())
+  pasture = Pasture(plain.boats.seabed, :skiff)
+  var herd = herd_on_islet(edit plain, pasture)
+  herd.seek_fresh_crust(plain, pasture, [])
+  herd.advance(edit plain, pasture)
+  expect not herd.route.is_empty()
+
+  graze_outer_shore(edit plain, pasture, middle + point(112, 0), 1200)
+  herd.advance(edit plain, pasture)
+  expect herd.route.is_empty()
+}

@@ -56,7 +56,7 @@ test "in the end the trails are depth contours, and show the whole sea" {
   set_time_limit(120s)
   var tale = Story(each(1960, 1, -77))
   findings = inspection.watch(edit tale, last_step)
-  expect findings.contours.all(share => share >= 900)
+  expect findings.contours.all(share => share >= 950)
   expect findings.longest_jam <= 600
 
   (depths, patches) = (tale.plain.boats.seabed.depths, tale.plain.crust.patches)
