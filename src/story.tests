@@ -57,6 +57,7 @@ test "in the end the trails are depth contours, and show the whole sea" {
   var tale = Story(each(1960, 1, -77))
   findings = inspection.watch(edit tale, last_step)
   expect findings.contours.all(share => share >= 950)
+  expect findings.on_contour >= 950
   expect findings.longest_jam <= 600
 
   (depths, patches) = (tale.plain.boats.seabed.depths, tale.plain.crust.patches)

@@ -9,7 +9,7 @@ import /src/story { Story }
 pub data Findings {
   longest_jam: Int,  // The most steps that any boat has spent within one berth's width of a place.
   contours: List<Int>,  // For each kind, the share of its depth's contour that its furrows show.
-  on_contour: Int,  // The least share of any kind's furrows that lie near its own depth.
+  on_contour: Int,  // The least share of any kind's furrows that lie near its own contour.
   shore: Int,  // The share of the shore that's within 15 cells of a furrow.
   widest_shore_gap: Int,  // The most cells from any part of the shore, or a harbor, to a furrow.
 }
@@ -35,7 +35,10 @@ pub fn watch(edit tale: Story, last_step: Int) -> Findings {
       share(open_contour(sea.depths, kind), cell => to_trail[cell] < F64(kind.reach + 10))
     )
     trail = furrows.filter(cell => patches[cell].kind == kind)
-    on_contour = min(on_contour, share(trail, cell => 0 < sea.depths[cell] - kind.draft < 250))
+
+    // This is in cells, since on a steep bed there are meters of water under a big ship's middle.
+    to_shoal = field.distances(cell => sea.depths[cell] <= kind.draft)
+    on_contour = min(on_contour, share(trail, cell => to_shoal[cell] < F64(fleet.berth(kind) + 20)))
   }
 
   to_furrow = field.distances(cell => patches[cell].rust >= furrow_rust)

@@ -1,0 +1,56 @@
+// Runs many seas from start to finish, and fails if a chart has a gap or a herd was jammed.
+// With no arguments it tries the seeds below. Otherwise they're the first and last seeds to try.
+import parallel
+import /src/story { Story, last_step }
+import ./inspection { Findings }
+
+// The first few seeds, whatever they give, and then some that once went wrong.
+const usual_seeds: List<Int> = [2, 3, 4, 5, 6, 7, 8, 9, 13, 48, 79, 83, 146, 150, 155, 276]
+
+fn faults_of(sea: Findings) -> List<Text> {
+  var faults = List<Text>()
+  if sea.longest_jam > 700 {
+    faults.push("a boat was held up for {sea.longest_jam} steps")
+  }
+
+  if sea.contours.any(share => share < 900) { faults.push("contours are only {sea.contours}") }
+  if sea.on_contour < 950 {
+    faults.push("only {sea.on_contour} of a trail is on its contour")
+  }
+
+  if sea.shore < 980 { faults.push("only {sea.shore} of the shore is shown") }
+  if sea.widest_shore_gap > 25 { faults.push("the shore has a gap of {sea.widest_shore_gap}") }
+  faults
+}
+
+fn least_contour(sea: Findings) -> Int { sea.contours.min() else panic("there are kinds") }
+
+fn chosen_seeds() -> List<Int> {
+  [first, last] =
+    Env.args().map(arg => arg.to_int() else panic("a seed is a number")) else return usual_seeds
+
+  List.filled_by(last - first + 1, i => first + i)
+}
+
+fn main() -> u8 {
+  seeds = chosen_seeds()
+  seas = parallel.map(seeds, seed => {
+    var tale = Story(seed)
+    inspection.watch(edit tale, last_step)
+  })
+
+  var faults = List<Text>()
+  for i, sea in seas {
+    Console.print("seed {seeds[i]}: {sea}")
+    for fault in faults_of(sea) { faults.push("seed {seeds[i]}: {fault}") }
+  }
+
+  // The limits on one sea allow for bad luck, so the averages are held closer.
+  jam = seas.sum(sea => sea.longest_jam) / seas.size
+  contour = seas.sum(sea => least_contour(sea)) / seas.size
+  Console.print("on average, the longest jam is {jam} steps, and the worst contour is {contour}")
+  if jam > 400 or contour < 990 { faults.push("an average is past its limit") }
+
+  for fault in faults { Console.print("FAULT {fault}") }
+  if faults.is_empty() { 0 } else { 1 }
+}
