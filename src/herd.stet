@@ -234,7 +234,7 @@ fn Herd.follow(edit self, rank: Int, plain: Plain, pasture: Pasture) -> Wish {
   // anywhere.
   rest_of_trail = @trail[@members[rank].footstep..]
   if not rest_of_trail.first_items(spacing(@kind))
-      .any(footstep => pasture.is_clear(at, footstep.at)) {
+      .any(footstep => pasture.is_passable(at, footstep.at)) {
     @members[rank].footstep += nearest_footstep(rest_of_trail, at)
     return Wish { toward: follower.grazing_course(plain, pasture), haste: 1.25, bite: boat.nibble }
   }
@@ -242,7 +242,7 @@ fn Herd.follow(edit self, rank: Int, plain: Plain, pasture: Pasture) -> Wish {
   // Where there's no room to stand aside, as in the neck of a bay, the young have to back out.
   from_elder = at - @members[0].boat.place(plain)
   if @is_elder_stalled() and from_elder.length() < F64(spacing(@kind)) * 3.0 {
-    return Wish { toward: from_elder.normalize_or_zero(), haste: 1.0, bite: boat.nibble }
+    return @back_out(from_elder.normalize_or_zero(), plain, pasture)
   }
 
   if @is_in_elders_way(rank, plain) { return @stand_aside(at, plain, pasture) }
@@ -270,6 +270,14 @@ fn nearest_footstep(trail: [Footstep], at: Point) -> Int {
 }
 
 fn Herd.is_elder_stalled(self) -> Bool { @effort > 1.5 * F64(spacing(@kind)) }
+
+// One that's ahead of the elder is driven along before it. If it only backed straight away, it
+// would come to rest against the far side of a neck, and still be in the way.
+fn Herd.back_out(self, away: Point, plain: Plain, pasture: Pasture) -> Wish {
+  course = @members[0].boat.grazing_course(plain, pasture)
+  toward = if away.dot(course) > 0.0 { away + course } else { away }
+  Wish { toward: toward.normalize_or_zero(), haste: 1.0, bite: boat.nibble }
+}
 
 // A follower that's far back on the trail can be in the way too, if the elder has doubled back.
 fn Herd.is_in_elders_way(self, rank: Int, plain: Plain) -> Bool {

@@ -3,7 +3,7 @@ import ./crust { Crust }
 import ./fleet { Fleet }
 import ./outline { point }
 import ./seabed { Seabed }
-import ./test_seas { bowl, distance_from_middle, middle, round_sea }
+import ./test_seas { bowl, distance_from_middle, middle, round_sea, two_pools }
 
 fn plain_of(sea: Seabed) -> Plain {
   Plain { boats: Fleet(sea), crust: Crust(), rng: random.new(1) }
@@ -97,6 +97,25 @@ test "a follower backs away from an elder that's getting nowhere, and not from o
 
   for _ in 0..200 { herd.advance(edit plain, pasture) }
   expect not herd.is_elder_stalled() and herd.follow(1, plain, pasture).bite == followers_bite
+}
+
+test "a follower that's ahead of a stalled elder is driven along, and not just aside" {
+  var plain = plain_of(bowl())
+  pasture = Pasture(plain.boats.seabed, :skiff)
+  herd = pair(edit plain, pasture)
+  course = herd.members[0].boat.grazing_course(plain, pasture)
+  abeam = (course.perpendicular() + course * 0.1).normalize_or_zero()
+  expect herd.back_out(abeam, plain, pasture).toward.dot(course) > 0.7
+}
+
+test "a follower that has strayed through a neck makes for the trail, and doesn't circle there" {
+  var plain = plain_of(two_pools())
+  pasture = Pasture(plain.boats.seabed, :skiff)
+  var herd = pair(edit plain, pasture)
+  expect plain.boats.launch(Hull { kind: :skiff, at: fleet.spot_near(middle - point(15, 0)) })
+  herd.members[1].boat.index = 2
+  herd.trail = List.filled(100, Footstep { at: middle + point(15, 0) })
+  expect herd.follow(1, plain, pasture).toward.x > 0.99
 }
 
 test "a follower that has lost the trail beyond a shoal rejoins its herd" {

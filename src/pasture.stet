@@ -107,10 +107,15 @@ pub fn Survey.way_back(self, from: Int) -> List<Point> {
 }
 
 // Whether a boat could walk straight from one place to another.
-pub fn Pasture.is_clear(self, from: Point, to: Point) -> Bool {
+pub fn Pasture.is_clear(self, from: Point, to: Point) -> Bool { @keeps_slack(from, to, 0.0) }
+
+// The same, but it may have to squeeze through a neck that's a little too narrow to graze in.
+pub fn Pasture.is_passable(self, from: Point, to: Point) -> Bool { @keeps_slack(from, to, -2.0) }
+
+fn Pasture.keeps_slack(self, from: Point, to: Point, least: F64) -> Bool {
   pieces = ((to - from).length() / F64(lattice)).to_int_clamped()
   for piece in 1..=pieces {
-    if @slack_at(from.mix(to, F64(piece) / F64(pieces))) < 0.0 { return false }
+    if @slack_at(from.mix(to, F64(piece) / F64(pieces))) < least { return false }
   }
 
   true

@@ -1,4 +1,4 @@
-import ./test_seas { bowl, distance_from_middle, middle, round_sea }
+import ./test_seas { bowl, distance_from_middle, middle, round_sea, two_pools }
 
 test "each kind's grazing is a berth away from the line where its keel would touch" {
   kind = each(Kind.skiff, Kind.mother_ship)
@@ -18,6 +18,13 @@ test "a channel has no grazing unless two boats can pass in it" {
   moat = round_sea(radius => if 100.0 < radius < 132.0 { 500.0 } else { 0.0 })
   expect not Pasture(moat, :skiff).grazing().is_empty()
   expect Pasture(moat, :seiner).grazing().is_empty()
+}
+
+test "a narrow neck is passable, though it's not clear, and a bank is neither" {
+  pasture = Pasture(two_pools(), :skiff)
+  (west, east, south) = (middle - point(15, 0), middle + point(15, 0), point(0, 50))
+  expect pasture.is_passable(west, east) and not pasture.is_clear(west, east)
+  expect not pasture.is_passable(west + south, east + south)
 }
 
 test "a survey stops at its range, and doesn't cross land" {

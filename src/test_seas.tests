@@ -17,4 +17,16 @@ pub fn round_sea(depth_at: fn(F64) -> F64) -> Seabed {
 // It's 200 cells from the middle to the shore, and deepens by 6 centimeters with each cell.
 pub fn bowl() -> Seabed { round_sea(radius => (200.0 - radius) * 6.0) }
 
+// The bowl, cut in two by a bank that runs north and south. A neck in the middle of the bank is a
+// little too narrow for two skiffs to pass.
+pub fn two_pools() -> Seabed {
+  var sea = bowl()
+  for cell in 0..field.area {
+    offset = field.center(cell) - middle
+    if offset.x.abs() < 3.0 and offset.y.abs() > 11.0 { sea.depths[cell] = 0 }
+  }
+
+  sea
+}
+
 pub fn distance_from_middle(at: Point) -> F64 { (at - middle).length() }
