@@ -37,6 +37,9 @@ pub data Wish { toward: Point, haste: F64, bite: Bite }
 
 pub const inmost_lane = 1.2
 
+// On a flat bed the depth hardly draws a boat back, and its trail would wander off the contour.
+const outmost_lane = 18.0
+
 // A boat on the move hardly stops to eat, so its crossing barely shows on the chart.
 pub const nibble = Bite { crop: 1, rust: 12 }
 
@@ -67,7 +70,7 @@ pub fn Boat.choose_lane(edit self, plain: Plain, pasture: Pasture, daring: F64) 
   shoal_side = field.cell_at(at - seaward * F64(pasture.kind.reach))
   clearance = F64(plain.boats.seabed.depths[shoal_side] - pasture.kind.draft)
   drift = 0.12 * (temptation + 0.5 - clearance / daring)
-  @lane = max(min(@lane + drift, pasture.slack_at(at) + 3.0), inmost_lane)
+  @lane = min(@lane + drift, pasture.slack_at(at) + 3.0).clamp(inmost_lane, outmost_lane)
 }
 
 // Takes one step, as near to the wish as the ground and the other boats allow.

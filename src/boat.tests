@@ -1,7 +1,7 @@
 import ./fleet { Hull }
 import ./outline { point }
 import ./species { Kind }
-import ./test_seas { bowl, distance_from_middle, middle }
+import ./test_seas { bowl, distance_from_middle, middle, round_sea }
 
 const mouthful = Bite { crop: 40, rust: 40 }
 
@@ -49,6 +49,18 @@ test "a daring boat grazes farther out than a timid one, but not much" {
   })
 
   expect radii[0] > radii[1] + 3.0 and radii[1] > 115.0
+}
+
+test "on a flat bed, even a daring boat keeps near its contour" {
+  flat = round_sea(radius => if radius < 200.0 { 300.0 } else { 0.0 })
+  var plain = Plain { boats: Fleet(flat), crust: Crust(), rng: random.new(1) }
+  var boat = launch(edit plain, :seiner, point(188, 0))
+  pasture = Pasture(plain.boats.seabed, :seiner)
+  for _ in 0..2000 {
+    boat.choose_lane(plain, pasture, 100.0)
+    graze(edit boat, edit plain, pasture)
+    expect distance_from_middle(boat.place(plain)) > 170.0
+  }
 }
 
 test "two boats that meet head on get past each other" {
