@@ -32,8 +32,8 @@ pub data Boat {
   escape: Point = outline.point(0, 0),  // The way that it shies.
 }
 
-// Where a boat would like to go, and at what share of its pace.
-pub data Wish { toward: Point, haste: F64, bite: Bite }
+// Where a boat would like to go, at what share of its pace, and how little slack it will accept.
+pub data Wish { toward: Point, haste: F64, bite: Bite, least_slack: F64 = 0.0 }
 
 pub const inmost_lane = 1.2
 
@@ -93,7 +93,7 @@ pub fn Boat.walk(edit self, edit plain: Plain, pasture: Pasture, wish: Wish) {
 
   from = @place(plain)
   wanted = if @shying > 0 { @escape } else { wish.toward }
-  course = @open_course(plain, pasture, wanted)
+  course = @open_course(plain, pasture, wanted, wish.least_slack)
   @turn_toward(course, 1.3 / F64(pasture.kind.reach))
 
   // A boat that has far to turn does so almost on the spot.
@@ -124,7 +124,7 @@ fn bite_over(length: F64, bite: Bite) -> Bite {
 
 // The direction nearest to the wanted one that's clear of shoals and boats for a little way. It
 // favors the present heading too, so that a boat that has begun to go around one side keeps to it.
-fn Boat.open_course(self, plain: Plain, pasture: Pasture, wanted: Point) -> Point {
+fn Boat.open_course(self, plain: Plain, pasture: Pasture, wanted: Point, least: F64) -> Point {
   at = @place(plain)
   var neighbors = List<(Point, F64)>()
   for index, other in plain.boats.hulls {
@@ -135,7 +135,7 @@ fn Boat.open_course(self, plain: Plain, pasture: Pasture, wanted: Point) -> Poin
     }
   }
 
-  least_slack = min(pasture.slack_at(at) + 0.5, 0.0)
+  least_slack = min(pasture.slack_at(at) + 0.5, least)
   var best = wanted, best_score = -F64.infinity()
   for turn in 0..bearings {
     course = wanted.rotate(direction(tau * F64(turn) / F64(bearings)))

@@ -4,7 +4,7 @@ import ./crust { Bite }
 import ./field
 import ./fleet { Hull }
 import ./outline { Point }
-import ./pasture { Pasture }
+import ./pasture { Pasture, tightest_neck }
 import ./species { Kind }
 
 // `footstep` is the position in the herd's trail that this boat has come to.
@@ -260,7 +260,9 @@ fn Herd.follow(edit self, rank: Int, plain: Plain, pasture: Pasture) -> Wish {
   if aim.is_grazing and is_close and course.dot(to_trail) > 0.0 {
     Wish { toward: course, haste, bite: followers_bite }
   } else {
-    Wish { toward: to_trail, haste, bite: boat.nibble }
+    // One that has been pushed through a neck has to squeeze back the same way.
+    least_slack = if pasture.is_clear(at, aim.at) { 0.0 } else { tightest_neck }
+    Wish { toward: to_trail, haste, bite: boat.nibble, least_slack }
   }
 }
 

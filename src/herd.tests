@@ -108,14 +108,19 @@ test "a follower that's ahead of a stalled elder is driven along, and not just a
   expect herd.back_out(abeam, plain, pasture).toward.dot(course) > 0.7
 }
 
-test "a follower that has strayed through a neck makes for the trail, and doesn't circle there" {
+test "a follower that has strayed through a neck comes back through it" {
   var plain = plain_of(two_pools())
   pasture = Pasture(plain.boats.seabed, :skiff)
   var herd = pair(edit plain, pasture)
   expect plain.boats.launch(Hull { kind: :skiff, at: fleet.spot_near(middle - point(15, 0)) })
   herd.members[1].boat.index = 2
   herd.trail = List.filled(100, Footstep { at: middle + point(15, 0) })
-  expect herd.follow(1, plain, pasture).toward.x > 0.99
+  for _ in 0..60 {
+    wish = herd.follow(1, plain, pasture)
+    herd.members[1].boat.walk(edit plain, pasture, wish)
+  }
+
+  expect herd.members[1].boat.place(plain).x > middle.x + 5.0
 }
 
 test "a follower that has lost the trail beyond a shoal rejoins its herd" {

@@ -13,6 +13,9 @@ pub type Pasture { pub readonly kind: Kind, slack: List<F64> }
 // Each is reached from the one at the position `previous`.
 pub type Survey { pub readonly cells: List<Int>, previous: List<Int> }
 
+// The least slack in a neck that one boat can squeeze through.
+pub const tightest_neck = -2.0
+
 const lattice = 3
 const least_slack = 0.8
 
@@ -110,7 +113,9 @@ pub fn Survey.way_back(self, from: Int) -> List<Point> {
 pub fn Pasture.is_clear(self, from: Point, to: Point) -> Bool { @keeps_slack(from, to, 0.0) }
 
 // The same, but it may have to squeeze through a neck that's a little too narrow to graze in.
-pub fn Pasture.is_passable(self, from: Point, to: Point) -> Bool { @keeps_slack(from, to, -2.0) }
+pub fn Pasture.is_passable(self, from: Point, to: Point) -> Bool {
+  @keeps_slack(from, to, tightest_neck)
+}
 
 fn Pasture.keeps_slack(self, from: Point, to: Point, least: F64) -> Bool {
   pieces = ((to - from).length() / F64(lattice)).to_int_clamped()

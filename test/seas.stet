@@ -6,7 +6,7 @@ import ./inspection { Findings }
 
 // The first few seeds, whatever they give, and then some that once went wrong.
 const usual_seeds: List<Int> = [
-  2, 3, 4, 5, 6, 7, 8, 9, 13, 48, 79, 83, 146, 150, 155, 275, 276, 390, 462,
+  2, 3, 4, 5, 6, 7, 8, 9, 13, 48, 79, 83, 146, 150, 155, 275, 276, 390, 462, 575,
 ]
 
 fn faults_of(sea: Findings) -> List<Text> {
