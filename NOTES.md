@@ -4,6 +4,9 @@
 - The spec gives no length for the sequence. The default is 300 frames, which is 1.9 GB of PPM.
 - "The chart must emerge solely from the animals' grazing" is read strictly: no harbor, island or
   depth is named or numbered on the plain, even on the last plate. The margin is the chart's key.
+- The spec doesn't say how much of a contour may be missing, or how long a boat may be held up. Rule
+  4 is read as 90% of each contour and 98% of the shore, with no boat held up for over 700 steps.
+  One or two seeds in a hundred still fall short of that. README.md names some.
 
 ## Rules that must always hold
 1. No boat ever crosses ground where it would have run aground.
@@ -19,6 +22,8 @@
   wouldn't replace, the run is refused, so that two sequences are never mixed. Nothing is deleted.
 - Time passes more slowly in the early frames, so that the herds can be seen setting out.
 - The skiffs' trail runs a little inside the blue line, since the whole hull has to clear the ground.
-- A hollow that's too small to feed a herd of some kind gets no contour at that depth.
+- A hollow that's too small to feed a herd of some kind gets no contour at that depth, and nor does
+  a creek that's too narrow for two of that kind to pass.
+- The young stand aside for their elder, and back away while it's held up.
 - A herd that's crossing to fresh crust leaves only a faint line.
 - Boats pass over saxaul without harming it.

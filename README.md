@@ -18,29 +18,76 @@ and 2 for a wrong option.
 
 ## What's proved
 
-Each hull has a berth, a circle that holds it however it turns, with one stride to spare.
+These hold for every seed. Most are about calls that return: indexes and arithmetic that aren't
+proved safe are checked as the program runs, and would stop it.
+
+**Hulls.** Each has a berth, a circle that holds it however it turns, with one stride to spare.
 
 - No boat runs aground: the water was deeper than its keel at every point under it, even in the
   middle of a step.
 - No point of ground is ever under two hulls.
 - A step is refused only if it's longer than a stride, or would take the berth onto a shoal or
   against another.
-- The crust starts unmarked. Grazing changes it only inside the grazer's berth, and so only where
-  that boat could have floated.
-- A shrub roots only in a listed furrow that has weathered for 2,300 of the story's 4,500 steps, and
-  shrubs root in the order of that list. Listing the furrows as they're cut is only tested.
+
+The proofs stop at the berth. That a hull is drawn inside it is only tested.
+
+**The salt.**
+
+- The crust starts unmarked, and a story changes it only by a boat's walking. A walk moves that one
+  boat, by a stride at most, and marks the salt only inside its berth.
+- Every mark is on ground where the kind whose color it has could have floated, in the seed's sea.
+
+That each boat walks just once in a step, and that grazing leaves any mark at all, are only tested.
+
+**Saxaul.**
+
+- The list of furrows has every furrow once, and nothing else, in the order they were cut. Each is
+  dated by the step that cut it.
+- A shrub stands in a furrow that has weathered for over 2,300 of the story's 4,500 steps, and no
+  shrub roots in an older furrow than one that rooted before it.
+
+That shrubs do come up is only tested.
+
+**The plates.**
+
+- A frame draws the trails, the shrubs, the boats and the year once each, from the story as it then
+  stands. The boats are the story's hulls, each drawn once. The background calls for the margin, and
+  for the captions with the seed.
+- Nothing else blends ink into a plate, and of those layers only the shore is given the seabed.
+- The trails put ink only on pixels whose own salt has been marked.
 - The last frame draws the shore, and no other frame calls for it.
+
+The proofs stop at what each layer is given. Where it puts a boat, a shrub or a letter, its colors,
+the order of the layers, and the bytes that are saved are only tested.
+
+**The folder.** A file that's seen to be named `plate-N.ppm` is let through only if it's one of this
+run's frames. The program changes files only by making folders and saving, so it deletes none.
+Recognizing those names, and that the run then stops before it saves anything, are only tested.
 
 ## What's only tested
 
-- Each hull is drawn inside its berth.
-- The trails end up as depth contours that show the whole sea, harbors included, and the herds are
-  still moving. The tests run three seeds to the end.
-- The young follow their elders, and a hungry herd moves on to fresh crust.
-- Every frame says that the seabed is imagined, no frame but the last has any blue, and a seed
+- **The picture matches the story.** Four plates of the default seed are read pixel by pixel. Every
+  furrow in view is rust, unmarked salt is untouched, each boat and each grown shrub is where it
+  stands, the margin and the captions are there, and only the last plate has the shore in blue.
+- Every frame says that the seabed is imagined, a saved frame is the one that was drawn, and a seed
   repeats exactly.
+- The young follow their elders and make way for them, and a hungry herd moves on to fresh crust.
+- **The whole sea appears, and the herds keep moving.** test/inspection.stet watches a story from
+  start to finish, and judges it by the seabed's own depths. The gate runs 23 seeds, and
+  `sh slow/many_seas.sh` runs seeds 1 to 300 in about five minutes. Each sea has to meet these
+  limits, and three of the 23 are held to closer ones.
 
-Indexes and arithmetic that aren't proved safe are checked as the program runs.
+| In each sea | Limit |
+|-|-|
+| each kind's contour, but for the creeks and hollows that NOTES.md lets off | 90% is shown |
+| each kind's furrows | 95% are near its contour |
+| the shore | 98% is within 15 pixels of a furrow |
+| any part of the shore, and each harbor | within 25 pixels of a furrow |
+| any boat, at any time in the story | 700 steps at most within a berth's width of one place |
+
+**Not every seed meets them.** Seven of the seeds from 1 to 1,000 don't. In 483, 597, 712, 752 and
+927 a boat is held up for 750 to 2,400 steps, and in 882 and 903 one contour is only 86% to 89%
+shown. The habits were tuned on seeds up to 700, so the five in the last 300 are the fairer rate.
 
 ## The code
 
