@@ -59,6 +59,7 @@ test "in the end the trails are depth contours, and show the whole sea" {
   expect findings.contours.all(share => share >= 950)
   expect findings.on_contour >= 950
   expect findings.longest_jam <= 600
+  expect findings.widest_shore_gap <= 25
 
   (depths, patches) = (tale.plain.boats.seabed.depths, tale.plain.crust.patches)
   cells = List.filled_by(field.area, cell => cell)
