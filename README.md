@@ -73,9 +73,9 @@ Recognizing those names, and that the run then stops before it saves anything, a
   repeats exactly.
 - The young follow their elders and make way for them, and a hungry herd moves on to fresh crust.
 - **The whole sea appears, and the herds keep moving.** test/inspection.stet watches a story from
-  start to finish, and judges it by the seabed's own depths. The gate runs 23 seeds, and
-  `sh slow/many_seas.sh` runs seeds 1 to 300 in about five minutes. Each sea has to meet these
-  limits, and three of the 23 are held to closer ones.
+  start to finish, and judges it by the seabed's own depths. The gate runs 11 seeds, and
+  `sh slow/many_seas.sh` runs seeds 1 to 300 in five to ten minutes. Each sea has to meet these
+  limits, and three of the 11 are held to closer ones.
 
 | In each sea | Limit |
 |-|-|

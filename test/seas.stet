@@ -4,10 +4,8 @@ import parallel
 import /src/story { Story, last_step }
 import ./inspection { Findings }
 
-// The first few seeds, whatever they give, and then some that once went wrong.
-const usual_seeds: List<Int> = [
-  2, 3, 4, 5, 6, 7, 8, 9, 13, 48, 79, 83, 146, 150, 155, 275, 276, 390, 462, 575,
-]
+// Two seeds, whatever they give, and then some that once went wrong. slow/many_seas.sh runs more.
+const usual_seeds: List<Int> = [2, 3, 48, 155, 275, 390, 462, 575]
 
 fn faults_of(sea: Findings) -> List<Text> {
   var faults = List<Text>()
