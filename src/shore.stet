@@ -24,3 +24,12 @@ test "the line runs between water and land, and nowhere else" {
     expect (sheet.pixel(plate.plain_left + x, 500) != white) == (x is 99..=100)
   }
 }
+
+test "the smallest island is marked in blue" {
+  islet = field.index(600, 400)
+  sea = Seabed { depths: List.filled_by(field.area, cell => if cell == islet { 0 } else { 50 }) }
+  var sheet = Canvas(plate.width, plate.height, color(0xffffff))
+  draw(edit sheet, sea)
+  pixel = sheet.pixel(plate.plain_left + 600, plate.plain_top + 400)
+  expect Int(pixel.blue) > Int(pixel.red) + 40
+}
