@@ -33,3 +33,24 @@ test "the smallest island is marked in blue" {
   pixel = sheet.pixel(plate.plain_left + 600, plate.plain_top + 400)
   expect Int(pixel.blue) > Int(pixel.red) + 40
 }
+
+test "a coast of any shape is blue all along, and the line stays thin" {
+  // Each of the 512 shapes that fit in a square of 3 cells is tried as land, and as water.
+  is_pond = each(true, false)
+  is_wet = List.filled_by(field.area, cell => {
+    (x, y) = (cell % field.width, cell / field.width)
+    shape = (y / 10 * 128 + x / 10) % 512
+    is_pond == (x % 10 < 3 and y % 10 < 3 and (shape >> (y % 10 * 3 + x % 10)) & 1 == 1)
+  })
+
+  white = color(0xffffff)
+  var sheet = Canvas(plate.width, plate.height, white)
+  draw(edit sheet, Seabed { depths: is_wet.map(wet => if wet { 1 } else { 0 }) })
+  to_coast =
+    field.distances(cell => field.neighbors(cell).any(next => is_wet[next] != is_wet[cell]))
+  for cell, distance in to_coast {
+    pixel = sheet.pixel(plate.plain_left + cell % field.width, plate.plain_top + cell / field.width)
+    if distance == 0.0 { expect Int(pixel.blue) > Int(pixel.red) + 40 }
+    if distance > 1.0 { expect pixel == white }
+  }
+}
