@@ -11,8 +11,15 @@ pub fn draw(edit sheet: Canvas, seabed: Seabed) {
   wetness = field.blurred(seabed.depths.map(depth => if depth > 0 { 1.0 } else { 0.0 }), 1)
   for cell, wet in field.blurred(wetness, 1) {
     (x, y) = (plate.plain_left + cell % field.width, plate.plain_top + cell / field.width)
-    sheet.blend(x, y, blue, 1.25 - (wet - 0.5).abs() * 3.4)
+    smooth = 1.25 - (wet - 0.5).abs() * 3.4
+
+    // The blur that smooths the line would lose a small island, or the tip of a spit.
+    sheet.blend(x, y, blue, if is_on_coast(seabed, cell) { max(smooth, 0.5) } else { smooth })
   }
+}
+
+fn is_on_coast(seabed: Seabed, cell: Int) -> Bool {
+  field.neighbors(cell).any(next => (seabed.depths[next] > 0) != (seabed.depths[cell] > 0))
 }
 
 test "the line runs between water and land, and nowhere else" {
