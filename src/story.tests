@@ -90,3 +90,9 @@ test "in the end the trails are depth contours, and show the whole sea" {
   walked = List.filled_by(after.size, i => (after[i].at.point() - before[i].at.point()).length())
   expect mostly(walked, 90, distance => distance > 10.0)
 }
+
+test "great ships that meet in a neck get past each other" {
+  set_time_limit(120s)
+  var tale = Story(712)
+  expect inspection.watch(edit tale, last_step).faults() == []
+}

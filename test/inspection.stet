@@ -14,6 +14,20 @@ pub data Findings {
   widest_shore_gap: Int,  // The most cells from any part of the shore, or a harbor, to a furrow.
 }
 
+// The limits that every sea has to meet.
+pub fn Findings.faults(self) -> List<Text> {
+  var faults = List<Text>()
+  if @longest_jam > 700 { faults.push("a boat was held up for {@longest_jam} steps") }
+  if @contours.any(share => share < 900) { faults.push("contours are only {@contours}") }
+  if @on_contour < 950 {
+    faults.push("only {@on_contour} of a trail is on its contour")
+  }
+
+  if @shore < 980 { faults.push("only {@shore} of the shore is shown") }
+  if @widest_shore_gap > 25 { faults.push("the shore has a gap of {@widest_shore_gap}") }
+  faults
+}
+
 const steps_between_looks = 10
 const furrow_rust = 100
 

@@ -7,22 +7,6 @@ import ./inspection { Findings }
 // Two seeds, whatever they give, and then some that once went wrong. slow/many_seas.sh runs more.
 const usual_seeds: List<Int> = [2, 3, 48, 155, 275, 390, 462, 575]
 
-fn faults_of(sea: Findings) -> List<Text> {
-  var faults = List<Text>()
-  if sea.longest_jam > 700 {
-    faults.push("a boat was held up for {sea.longest_jam} steps")
-  }
-
-  if sea.contours.any(share => share < 900) { faults.push("contours are only {sea.contours}") }
-  if sea.on_contour < 950 {
-    faults.push("only {sea.on_contour} of a trail is on its contour")
-  }
-
-  if sea.shore < 980 { faults.push("only {sea.shore} of the shore is shown") }
-  if sea.widest_shore_gap > 25 { faults.push("the shore has a gap of {sea.widest_shore_gap}") }
-  faults
-}
-
 fn least_contour(sea: Findings) -> Int { sea.contours.min() else panic("there are kinds") }
 
 fn chosen_seeds() -> List<Int> {
@@ -42,7 +26,7 @@ fn main() -> u8 {
   var faults = List<Text>()
   for i, sea in seas {
     Console.print("seed {seeds[i]}: {sea}")
-    for fault in faults_of(sea) { faults.push("seed {seeds[i]}: {fault}") }
+    for fault in sea.faults() { faults.push("seed {seeds[i]}: {fault}") }
   }
 
   // The limits on one sea allow for bad luck, so the averages are held closer.
