@@ -1,9 +1,13 @@
 import random
+import /test/inspection { JamWatch }
 import ./crust { Crust }
 import ./fleet { Fleet }
 import ./outline { point }
 import ./seabed { Seabed }
-import ./test_seas { bowl, distance_from_middle, middle, round_sea, two_pools }
+import ./test_seas {
+  bowl, distance_from_middle, hourglass_count, hourglasses, middle, middle_of_hourglass, round_sea,
+  two_pools,
+}
 
 fn plain_of(sea: Seabed) -> Plain {
   Plain { boats: Fleet(sea), crust: Crust(), rng: random.new(1) }
@@ -163,4 +167,39 @@ test "it gives up a journey to crust that others have cropped in the meantime" {
   graze_outer_shore(edit plain, pasture, middle + point(112, 0), 1200)
   herd.advance(edit plain, pasture)
   expect herd.route.is_empty()
+}
+
+fn herd_near(edit plain: Plain, pasture: Pasture, grazing: [Int], place: Point) -> Herd {
+  home = grazing.min_by(cell => (field.center(cell) - place).length()) else panic("there's grazing")
+  gather_herd(edit plain, pasture, field.center(home), 3) else panic("there's room")
+}
+
+test "herds that meet in a neck of any width get past each other" {
+  set_time_limit(120s)
+  kind = each(Kind.all)
+
+  // The necks run from too narrow for two boats to wide enough.
+  var plain = plain_of(hourglasses(F64(4 * fleet.berth(kind)), 0.4)), herds = List<Herd>()
+  pasture = Pasture(plain.boats.seabed, kind)
+  grazing = pasture.grazing()
+  for number in 0..hourglass_count {
+    for side in [-1.0, 1.0] {
+      place = middle_of_hourglass(number) + point(-40, 40) * side
+      herds.push(herd_near(edit plain, pasture, grazing, place))
+    }
+  }
+
+  // Shuffling about at the neck won't do, so each boat has to come to the far end of a pool too.
+  var jams = JamWatch(plain.boats.hulls, 0), got_away = Set<Int>()
+  for step in 1..=2000 {
+    for edit herd in herds { herd.advance(edit plain, pasture) }
+    jams.look(plain.boats.hulls, step)
+    for index, hull in plain.boats.hulls {
+      from_neck = hull.at.point().x.floor_mod(320.0) - 160.0
+      if step > 700 and from_neck.abs() > 90.0 { got_away.add(index) }
+    }
+  }
+
+  expect jams.longest <= 700
+  expect got_away.size == plain.boats.hulls.size
 }

@@ -30,3 +30,23 @@ pub fn two_pools() -> Seabed {
 }
 
 pub fn distance_from_middle(at: Point) -> F64 { (at - middle).length() }
+
+// The plain has room for this many hourglasses, in rows of 4.
+pub const hourglass_count = 24
+
+pub fn middle_of_hourglass(number: Int) -> Point {
+  point(F64(number % 4 * 320 + 160), F64(number / 4 * 140 + 70))
+}
+
+// Separate seas, each of two deep pools that lie west and east of a neck. The first neck is
+// `narrowest` cells wide, and each is `widening` cells wider than the one before.
+pub fn hourglasses(narrowest: F64, widening: F64) -> Seabed {
+  Seabed {
+    depths: List.filled_by(field.area, cell => {
+      number = cell / field.width / 140 * 4 + cell % field.width / 320
+      offset = (field.center(cell) - middle_of_hourglass(number)).abs()
+      half_width = (narrowest + widening * F64(number)) / 2.0 + offset.x * offset.x / 200.0
+      if offset.x < 140.0 and offset.y < min(half_width, 60.0) { 1000 } else { 0 }
+    }),
+  }
+}
