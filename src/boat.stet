@@ -6,6 +6,7 @@ import ./field
 import ./fleet { Fleet }
 import ./outline { Point, direction }
 import ./pasture { Pasture }
+import ./species { Kind }
 
 // What all the boats share.
 pub data Plain { boats: Fleet, crust: Crust, rng: random.Rng }
@@ -30,6 +31,8 @@ pub data Boat {
   frustration: Int = 0,  // How many steps it has been getting nowhere.
   shying: Int = 0,  // How many more steps it will spend backing out of a crowd.
   escape: Point = outline.point(0, 0),  // The way that it shies.
+  milestone: Point = outline.point(0, 0),  // Where it was when it last got a spacing further on.
+  effort: F64 = 0.0,  // How many spacings it has tried to walk since then.
 }
 
 // Where a boat would like to go, at what share of its pace, and how little slack it will accept.
@@ -44,8 +47,12 @@ const outmost_lane = 18.0
 pub const nibble = Bite { crop: 1, rust: 12 }
 
 const patience = 40
+const effort_before_giving_way = 3.0
 const foresight = 3.0
 const bearings = 24
+
+// The distance that a boat likes to keep from the one ahead.
+pub fn spacing(kind: Kind) -> Int { fleet.berth(kind) * 2 + 6 }
 
 pub fn Boat.place(self, plain: Plain) -> Point { plain.boats.hulls[@index].at.point() }
 
@@ -112,6 +119,10 @@ pub fn Boat.walk(edit self, edit plain: Plain, pasture: Pasture, wish: Wish) {
   bite = if is_at_ease { wish.bite } else { nibble }
   plain.crust.graze(plain.boats, @index, bite_over(step.length(), bite))
   @keep_temper(step, pasture.kind.pace * haste, edit plain.rng)
+  @count_effort(@place(plain), pasture.kind, haste)
+  if @effort >= effort_before_giving_way and @shying == 0 {
+    @give_way(plain.boats, pasture.kind, edit plain.rng)
+  }
 }
 
 // Scales a bite by the length of a step, so that a slow boat leaves the same line as a quick one.
@@ -166,4 +177,26 @@ fn Boat.keep_temper(edit self, step: Point, wanted_length: F64, edit rng: random
     @shying = rng.between(15, 45)
     @escape = direction(tau * rng.float())
   }
+}
+
+pub fn Boat.count_effort(edit self, at: Point, kind: Kind, haste: F64) {
+  @effort += kind.pace * haste / F64(spacing(kind))
+  if (at - @milestone).length() > F64(spacing(kind)) { (@milestone, @effort) = (at, 0.0) }
+}
+
+// Shying is too brief to clear a neck, where two boats would just meet again. So the one that was
+// launched first has the right of way, and the other backs off by a berth's width or two.
+fn Boat.give_way(edit self, boats: Fleet, kind: Kind, edit rng: random.Rng) {
+  at = boats.hulls[@index].at.point()
+  var away = outline.point(0, 0)
+  for senior in boats.hulls[..@index] {
+    gap = at - senior.at.point()
+    is_alongside =
+      gap.length() < F64(fleet.berth(kind) + fleet.berth(senior.kind)) + foresight + 1.0
+    if is_alongside { away += gap.normalize_or_zero() }
+  }
+
+  @escape = away.normalize() else return
+  steps_per_width = (F64(2 * fleet.berth(kind)) / kind.pace).to_int_clamped()
+  @shying = rng.between(steps_per_width, 2 * steps_per_width)
 }

@@ -1,5 +1,5 @@
 // A herd walks in file. The elder picks the way, and the younger boats follow its trail.
-import ./boat { Boat, Plain, Wish }
+import ./boat { Boat, Plain, Wish, spacing }
 import ./crust { Bite }
 import ./field
 import ./fleet { Hull }
@@ -21,8 +21,6 @@ pub type Herd {
   route: List<Point> = [],
   bareness: F64 = 0.0,  // How much of the crust that the elder has lately met was already cropped.
   steps_grazed: Int = 0,  // Since it last thought of moving on.
-  milestone: Point,  // Where the elder was when it last got somewhere.
-  effort: F64 = 0.0,  // How far the elder has tried to walk since then.
 }
 
 // The elder sheds the most rust, so its line is the contour, and the others' lines shade it.
@@ -89,7 +87,6 @@ fn gather_herd(edit plain: Plain, pasture: Pasture, home: Point, size: Int) -> H
     members,
     trail: trail.map(place => Footstep { at: place }),
     rest: plain.rng.below(60),
-    milestone: home,
   }
 }
 
@@ -101,9 +98,6 @@ fn step_back(at: Point, pasture: Pasture) -> Point {
 
 // The most spare water, in centimeters, that a young boat will put up with under its keel.
 fn most_daring(kind: Kind) -> F64 { 80.0 + F64(kind.draft) / 5.0 }
-
-// The distance that a boat likes to keep from the one ahead.
-fn spacing(kind: Kind) -> Int { fleet.berth(kind) * 2 + 6 }
 
 // Moves each boat by one step.
 pub fn Herd.advance(edit self, edit plain: Plain, pasture: Pasture) {
@@ -195,8 +189,6 @@ fn Herd.lead(edit self, plain: Plain, pasture: Pasture) -> Wish {
   // The elder slows down for stragglers, but never stops, in case it's what is in their way.
   file_length = @members[0].footstep - @members[@members.size - 1].footstep
   haste = if file_length > @members.size * spacing(@kind) * 2 { 0.5 } else { 0.9 }
-  @effort += haste * @kind.pace
-  if (at - @milestone).length() > F64(spacing(@kind)) { (@milestone, @effort) = (at, 0.0) }
 
   // There's no use in pushing on, against the herds that graze there, to crust that's gone.
   if @route.first() is some(goal) and not is_fresh(goal, plain, pasture) { @route.clear() }
@@ -271,7 +263,7 @@ fn nearest_footstep(trail: [Footstep], at: Point) -> Int {
     else panic("a member is on the trail")
 }
 
-fn Herd.is_elder_stalled(self) -> Bool { @effort > 1.5 * F64(spacing(@kind)) }
+fn Herd.is_elder_stalled(self) -> Bool { @members[0].boat.effort > 1.5 }
 
 // One that's ahead of the elder is driven along before it. If it only backed straight away, it
 // would come to rest against the far side of a neck, and still be in the way.

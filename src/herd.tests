@@ -96,7 +96,8 @@ test "a follower backs away from an elder that's getting nowhere, and not from o
   to_elder = herd.members[0].boat.place(plain) - herd.members[1].boat.place(plain)
 
   // The elder means to walk each time, but isn't moved.
-  for _ in 0..60 { _ = herd.lead(plain, pasture) }
+  edit elder = herd.members[0].boat
+  for _ in 0..60 { elder.count_effort(elder.place(plain), :skiff, 0.9) }
   expect herd.follow(1, plain, pasture).toward.dot(to_elder.normalize_or_zero()) < -0.99
 
   for _ in 0..200 { herd.advance(edit plain, pasture) }
