@@ -204,3 +204,12 @@ test "herds that meet in a neck of any width get past each other" {
   expect jams.longest <= 700
   expect got_away.size == plain.boats.hulls.size
 }
+
+test "an elder with a bank between it and its goal goes back to grazing" {
+  var plain = plain_of(two_pools())
+  pasture = Pasture(plain.boats.seabed, :skiff)
+  var herd = gather_herd(edit plain, pasture, middle + point(12, 30), 1) else panic("there's room")
+  herd.route = [middle + point(-12, 30)]
+  for _ in 0..700 { herd.advance(edit plain, pasture) }
+  expect herd.steps_grazed > 0
+}
