@@ -213,3 +213,25 @@ test "an elder with a bank between it and its goal goes back to grazing" {
   for _ in 0..700 { herd.advance(edit plain, pasture) }
   expect herd.steps_grazed > 0
 }
+
+test "every journey ends, wherever its goal is" {
+  set_time_limit(120s)
+  kind = each(Kind.all)
+  var plain = plain_of(hourglasses(10.0, 3.0)), herds = List<Herd>()
+  pasture = Pasture(plain.boats.seabed, kind)
+  grazing = pasture.grazing()
+
+  // Some goals are in the herd's own pool, some beyond its neck, and some on land.
+  for number in 0..hourglass_count {
+    home = middle_of_hourglass(number) - point(90, 0)
+    var herd = herd_near(edit plain, pasture, grazing, home)
+    herd.route = [home + point(F64(number * 5 % 8) * 30.0, F64(number % 3 - 1) * 65.0)]
+    herds.push(herd)
+  }
+
+  for _ in 0..1500 {
+    for edit herd in herds { herd.advance(edit plain, pasture) }
+  }
+
+  expect herds.all(herd => herd.steps_grazed > 0)
+}
