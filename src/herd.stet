@@ -192,6 +192,12 @@ fn Herd.lead(edit self, plain: Plain, pasture: Pasture) -> Wish {
 
   // There's no use in pushing on, against the herds that graze there, to crust that's gone.
   if @route.first() is some(goal) and not is_fresh(goal, plain, pasture) { @route.clear() }
+
+  // Nor in pushing at a shoal, if it has come to the wrong side of one.
+  if @is_elder_stalled() and @route.last() is some(next) and not pasture.is_clear(at, next) {
+    @route.clear()
+  }
+
   if @next_waypoint(at, pasture) is some(waypoint) {
     return Wish { toward: (waypoint - at).normalize_or_zero(), haste, bite: boat.nibble }
   }
