@@ -96,3 +96,9 @@ test "great ships that meet in a neck get past each other" {
   var tale = Story(712)
   expect inspection.watch(edit tale, last_step).faults() == []
 }
+
+test "a long contour, and one around an island, are finished in time" {
+  set_time_limit(120s)
+  var tale = Story(each(882, 1121))
+  expect inspection.watch(edit tale, last_step).faults() == []
+}
