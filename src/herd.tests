@@ -1,3 +1,4 @@
+import math { tau }
 import random
 import /test/inspection { JamWatch }
 import ./crust { Crust }
@@ -234,4 +235,26 @@ test "every journey ends, wherever its goal is" {
   }
 
   expect herds.all(herd => herd.steps_grazed > 0)
+}
+
+test "a herd of any kind and size is content on fresh crust, and hungry on its second lap" {
+  set_time_limit(120s)
+  kind = each(Kind.all)
+  sea = round_sea(radius => if radius < 150.0 { 1000.0 } else { 0.0 })
+  pasture = Pasture(sea, kind)
+  radius = F64(147 - fleet.berth(kind))
+  lap = (tau * radius / (0.9 * kind.pace)).to_int_clamped()
+  for size in 1..=kind.herd_size {
+    var plain = plain_of(sea)
+    var herd =
+      gather_herd(edit plain, pasture, middle + point(radius, 0), size) else panic("there's room")
+
+    for _ in 0..lap * 3 / 4 {
+      herd.advance(edit plain, pasture)
+      expect not herd.is_hungry()
+    }
+
+    for _ in 0..lap * 3 / 4 { herd.advance(edit plain, pasture) }
+    expect herd.is_hungry()
+  }
 }

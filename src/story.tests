@@ -1,5 +1,6 @@
 import /test/inspection { edge_of }
 import ./field
+import ./test_seas { wheel }
 
 expect step_of_frame(1, 300) == 0 and step_of_frame(300, 300) == last_step
 expect step_of_frame(1, 1) == last_step
@@ -101,4 +102,17 @@ test "a long contour, and one around an island, are finished in time" {
   set_time_limit(120s)
   var tale = Story(each(882, 1121))
   expect inspection.watch(edit tale, last_step).faults() == []
+}
+
+test "every kind charts a small sea, however much shore it has" {
+  set_time_limit(120s)
+  (kind, sea) = (each(Kind.all), wheel(each(3, 6)))
+  pastures = List.filled(Kind.all.size, Pasture(sea, kind))
+  var plain = Plain { boats: Fleet(sea), crust: Crust(), rng: random.new(1) }
+  var herds = herd.gather_herds(edit plain, pastures[0])
+  for _ in 0..last_step { move_herds(edit herds, edit plain, pastures) }
+
+  to_trail = field.distances(cell => plain.crust.patches[cell].rust >= 100)
+  contour = inspection.open_contour(sea.depths, kind)
+  expect mostly(contour, 98, cell => to_trail[cell] < F64(kind.reach + 10))
 }

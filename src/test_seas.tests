@@ -1,4 +1,5 @@
 // Simple seas, for the tests of other modules.
+import math { tau }
 import ./field
 import ./outline { Point, point }
 import ./seabed { Seabed }
@@ -27,6 +28,19 @@ pub fn two_pools() -> Seabed {
   }
 
   sea
+}
+
+// A deep, round sea, with thin spits that run in from the shore like spokes.
+pub fn wheel(spits: Int) -> Seabed {
+  Seabed {
+    depths: List.filled_by(field.area, cell => {
+      offset = field.center(cell) - middle
+      radius = offset.length()
+      turn = offset.y.atan2(offset.x) * F64(spits) / tau
+      from_spit = (turn - turn.round()).abs() * tau / F64(spits) * radius
+      if radius < 90.0 or (radius < 240.0 and from_spit > 3.0) { 1000 } else { 0 }
+    }),
+  }
 }
 
 pub fn distance_from_middle(at: Point) -> F64 { (at - middle).length() }
