@@ -47,7 +47,7 @@ const outmost_lane = 18.0
 pub const nibble = Bite { crop: 1, rust: 12 }
 
 const patience = 40
-const effort_before_giving_way = 3.0
+const effort_before_giving_way = 2.5
 const foresight = 3.0
 const bearings = 24
 
@@ -180,7 +180,8 @@ fn Boat.keep_temper(edit self, step: Point, wanted_length: F64, edit rng: random
 }
 
 pub fn Boat.count_effort(edit self, at: Point, kind: Kind, haste: F64) {
-  @effort += kind.pace * haste / F64(spacing(kind))
+  // One that's only creeping along in a queue tires of it too.
+  @effort += kind.pace * max(haste, 0.5) / F64(spacing(kind))
   if (at - @milestone).length() > F64(spacing(kind)) { (@milestone, @effort) = (at, 0.0) }
 }
 

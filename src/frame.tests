@@ -40,6 +40,10 @@ fn is_rusty(pixel: Color) -> Bool {
   Int(pixel.red) > Int(pixel.blue) + 20 and pixel.red > pixel.green
 }
 
+fn is_nearly(a: Color, b: Color) -> Bool {
+  [(a.red, b.red), (a.green, b.green), (a.blue, b.blue)].all(((x, y)) => (Int(x) - y).abs() <= 4)
+}
+
 fn is_green(pixel: Color) -> Bool { pixel.green > pixel.red and pixel.green > pixel.blue }
 fn is_blue(pixel: Color) -> Bool { Int(pixel.blue) > Int(pixel.red) + 40 }
 
@@ -55,7 +59,8 @@ fn check_trails(sheet: Canvas, blank: Canvas, tale: Story, is_last: Bool) {
   var is_hidden = List.filled(field.area, false)
   for hull in tale.plain.boats.hulls { cover(edit is_hidden, hull.at.point(), with_shadow(hull)) }
   for shrub in tale.grove.shrubs {
-    cover(edit is_hidden, field.center(shrub.cell), shrub_radius)
+    // It grows upward from its root.
+    cover(edit is_hidden, field.center(shrub.cell) - point(0, 4), 10.5)
   }
 
   if is_last {
@@ -81,7 +86,11 @@ fn check_boats(sheet: Canvas, tale: Story) {
     (at, kind) = (boat.hull.at.point(), boat.hull.kind)
     paint = color(species.rust(kind))
     painted = cells_near(at, F64(kind.reach)).filter(cell => sheet.on_plain(cell) == paint)
-    expect not painted.is_empty()
+
+    // A skiff that lies exactly between two rows of pixels has a trace of its outline on both.
+    is_tinted =
+      kind is :skiff and cells_near(at, 1.0).any(cell => is_nearly(sheet.on_plain(cell), paint))
+    expect is_tinted or not painted.is_empty()
     expect painted.all(cell => {
       (field.center(cell) - at).cross(boat.heading).abs() < 0.36 * F64(kind.reach)
     })

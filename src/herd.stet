@@ -27,8 +27,14 @@ pub type Herd {
 const elders_bite = Bite { crop: 30, rust: 190 }
 const followers_bite = Bite { crop: 24, rust: 60 }
 
+// The most spare water, in centimeters, that a young boat will put up with under its keel.
+const most_daring = 65.0
+
+// A territory has at most this many cells of grazing for each cell of its kind's pace. That's about
+// half of what an elder walks in the story, which leaves time to go back for what was missed.
+const grazing_per_pace = 480.0
+
 // Herds move on rarely, and only for untouched crust. Restless ones spend their time in crowds.
-const hungry = 120.0
 const untouched = 12.0
 const steps_between_searches = 400
 const rivals_distance = 120.0
@@ -45,7 +51,7 @@ pub fn gather_herds(edit plain: Plain, pasture: Pasture) -> List<Herd> {
 
   for home in homes {
     if is_taken[home] { continue }
-    territory = pasture.survey(field.center(home), pasture.kind.territory).cells
+    territory = territory_around(home, pasture)
 
     // A small hollow feeds fewer boats, or none.
     grazing = territory.count(cell => pasture.is_grazing(cell))
@@ -56,6 +62,18 @@ pub fn gather_herds(edit plain: Plain, pasture: Pasture) -> List<Herd> {
   }
 
   herds
+}
+
+// The ground nearest to a home, up to as much grazing as one herd can chart.
+fn territory_around(home: Int, pasture: Pasture) -> List<Int> {
+  var cells = List<Int>(), grazing = 0
+  for cell in pasture.survey(field.center(home), pasture.kind.territory).cells {
+    if pasture.is_grazing(cell) { grazing += 1 }
+    if F64(grazing) > pasture.kind.pace * grazing_per_pace { break }
+    cells.push(cell)
+  }
+
+  cells
 }
 
 // Lines a herd up along the shoal behind its elder, for as far as there's room.
@@ -77,7 +95,7 @@ fn gather_herd(edit plain: Plain, pasture: Pasture, home: Point, size: Int) -> H
         heading: pasture.alongshore(trail[footstep]),
       },
       footstep,
-      daring: if rank == 0 { 8.0 } else { (0.25 + 0.75 * plain.rng.float()) * most_daring(kind) },
+      daring: if rank == 0 { 8.0 } else { (0.25 + 0.75 * plain.rng.float()) * most_daring },
     })
   }
 
@@ -95,9 +113,6 @@ fn step_back(at: Point, pasture: Pasture) -> Point {
   correction = ((boat.inmost_lane - pasture.slack_at(at)) / 2.0).clamp(-1.0, 1.0)
   at + (pasture.seaward(at) * correction - pasture.alongshore(at))
 }
-
-// The most spare water, in centimeters, that a young boat will put up with under its keel.
-fn most_daring(kind: Kind) -> F64 { 80.0 + F64(kind.draft) / 5.0 }
 
 // Moves each boat by one step.
 pub fn Herd.advance(edit self, edit plain: Plain, pasture: Pasture) {
@@ -123,8 +138,10 @@ pub fn Herd.claimed_ground(self, plain: Plain) -> Point {
   @route.first() else @members[0].boat.place(plain)
 }
 
+// A herd is hungry once the crust is half as bare as one elder of its kind would leave it.
 pub fn Herd.is_hungry(self) -> Bool {
-  @steps_grazed >= steps_between_searches and @bareness > hungry
+  one_pass = F64(elders_bite.crop) * F64(@kind.reach) / 2.0
+  @steps_grazed >= steps_between_searches and @bareness > one_pass / 2.0
 }
 
 // Sets out for the nearest grazing that's untouched, and that no rival has claimed, if there's
@@ -142,6 +159,9 @@ pub fn Herd.seek_fresh_crust(edit self, plain: Plain, pasture: Pasture, rivals: 
   goal = survey.cells.find_min_by(cell => (field.center(cell) - start).length_squared())
   @route = survey.way_back(goal else panic("a survey has a cell"))
   @bareness = 0.0
+
+  // Circling in a small hollow has got it nowhere, but that's no reason to give this journey up.
+  @members[0].boat.effort = 0.0
 }
 
 // Boats graze in just one direction, so a herd that came to the wrong end of a stretch of fresh

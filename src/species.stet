@@ -1,6 +1,6 @@
 // The kinds of trawler. `draft` is the depth in centimeters that each needs to float. No part of a
 // hull is more than `reach` cells from its middle. `pace` is how many cells it walks in one step.
-// Herds of `herd_size` start out at least `territory` cells apart.
+// A herd has up to `herd_size` boats, and a territory that reaches up to `territory` cells.
 pub table Kind  | draft: Int | reach: Int | pace: F64 | herd_size: Int | territory: Int {
   skiff         | 20         | 4          | 0.80      | 5              | 420
   launch        | 140        | 5          | 0.75      | 4              | 560
