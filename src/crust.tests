@@ -49,3 +49,11 @@ test "boats that move list their furrows in the order they were cut, and a secon
     ((x, y)) => field.index(x, y)
   )
 }
+
+test "a skiff that nibbles its way across a seiner's furrow doesn't change its color" {
+  var boats = Fleet(Seabed { depths: List.filled(field.area, 1000) }), crust = after_bites(20)
+  cell = field.index(100, 100)
+  expect boats.launch(Hull { kind: :skiff, at: fleet.spot_near(field.center(cell)) })
+  crust.graze(boats, 0, Bite { crop: 1, rust: 12 })
+  expect crust.patches[cell] == Patch { cropped: thickness, rust: 1012, kind: :seiner }
+}
