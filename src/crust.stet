@@ -30,6 +30,12 @@ pub type Crust {
   claim every i in 0..@furrows.size {
     every j in 0..i { @furrows[j] != @furrows[i] }
   }
+  // A color is read as a depth, so a furrow keeps that of the kind that cut it.
+  claim every method {
+    every cell in 0..field.area {
+      (old @patches)[cell].rust < furrow_rust or @patches[cell].kind == (old @patches)[cell].kind
+    }
+  }
 
 pub fn Crust.new() -> Crust {
   claim every patch in result.patches { patch == Patch {} }
