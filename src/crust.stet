@@ -7,7 +7,8 @@ import ./species { Kind }
 // A patch's crust is gone when this much of it has been cropped.
 pub const thickness = 1000
 
-// One cell of the crust. `kind` is that of the boat that last left rust on it.
+// One cell of the crust. `kind` is that of the boat that made it a furrow, or until then, that
+// last left rust on it.
 pub data Patch { cropped: Int = 0, rust: Int = 0, kind: Kind = :skiff }
 
 // How much a boat crops in one step, and how much rust it sheds, right under its keel.
@@ -96,8 +97,8 @@ pub fn Crust.graze(edit self, boats: Fleet, index: Int, bite: Bite) {
       rust = falloff(bite.rust, squared_gap, keel)
       if rust > 0 {
         if patch.rust < furrow_rust <= patch.rust + rust { @furrows.push(field.index(x, y)) }
+        if patch.rust < furrow_rust { patch.kind = hull.kind }
         patch.rust += rust
-        patch.kind = hull.kind
       }
     }
   }
