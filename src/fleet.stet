@@ -24,6 +24,14 @@ pub type Fleet { pub readonly seabed: Seabed, pub readonly hulls: List<Hull> = [
       if i != j { are_apart(@hulls[i], @hulls[j]) }
     }
   }
+  // Nothing carries a hull over a shoal or another boat, or changes the sea to make it float.
+  claim every method {
+    identical(@seabed, old @seabed)
+      and @hulls.size >= (old @hulls).size
+      and every i, hull in old @hulls {
+        @hulls[i].kind == hull.kind and is_within(@hulls[i].at.x, @hulls[i].at.y, stride, hull.at)
+      }
+  }
 
 pub spec fn is_within(x: Int, y: Int, radius: Int, center: Spot) -> Bool {
   (x - center.x) * (x - center.x) + (y - center.y) * (y - center.y) <= radius * radius
