@@ -11,6 +11,15 @@ test "time never runs backward, and only the last frame shows the end" (a: u32, 
   expect step_of_frame(number, count) < last_step
 }
 
+test "time passes in every part of a sequence, and never leaps" {
+  count = each(3, 20, 300, 1200)
+  usual = F64(last_step) / F64(count - 1)
+  for number in 1..count {
+    passed = F64(step_of_frame(number + 1, count) - step_of_frame(number, count))
+    expect usual / 4.0 <= passed <= usual * 2.0
+  }
+}
+
 test "the story opens on unmarked salt, with every kind of boat, and soon all have set out" {
   set_time_limit(120s)
   var tale = Story(1960)
@@ -26,6 +35,42 @@ test "the story opens on unmarked salt, with every kind of boat, and soon all ha
 
   tale.advance_to(200)
   expect tale.plain.boats.hulls.all(hull => before.all(boat => boat.hull != hull))
+}
+
+fn tread(edit is_trodden: [Bool], hull: fleet.Hull) {
+  (at, reach) = (hull.at.point(), hull.kind.reach)
+  (column, row) = (at.x.to_int_clamped(), at.y.to_int_clamped())
+  for y in row - reach..=row + reach {
+    for x in column - reach..=column + reach {
+      if (x - column) * (x - column) + (y - row) * (y - row) <= reach * reach {
+        is_trodden[field.index(x, y)] = true
+      }
+    }
+  }
+}
+
+// This watches the plain itself, so it doesn't matter which function moves a boat or marks the
+// salt.
+test "all through the story, boats go a stride at a time, and the salt changes only under them" {
+  set_time_limit(120s)
+  var tale = Story(1960)
+  while tale.step < last_step {
+    patches = copy tale.plain.crust.patches
+    var is_trodden = List.filled(field.area, false)
+    for _ in 0..100 {
+      hulls = copy tale.plain.boats.hulls
+      tale.advance_to(tale.step + 1)
+      for i, hull in tale.plain.boats.hulls {
+        expect (hull.at.point() - hulls[i].at.point()).length() <= 1.0
+        tread(edit is_trodden, hull)
+      }
+    }
+
+    expect tale.plain.crust.patches != patches
+    expect every cell, patch in tale.plain.crust.patches {
+      is_trodden[cell] or patch == patches[cell]
+    }
+  }
 }
 
 test "the inspection finds a chart unfinished when it is" {

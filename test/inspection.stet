@@ -74,7 +74,7 @@ pub fn JamWatch.new(hulls: [Hull], step: Int) -> JamWatch {
   JamWatch { marks: hulls.map(hull => (hull, step)) }
 }
 
-// Even the smallest hollow's circuit is wider than a berth, so circling in one isn't a jam.
+// A boat that circles in a hollow no wider than its berth counts as held up too.
 pub fn JamWatch.look(edit self, hulls: [Hull], step: Int) {
   for i, hull in hulls {
     (before, since) = @marks[i]
