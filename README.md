@@ -27,17 +27,19 @@ proved safe are checked as the program runs, and would stop it.
   middle of a step.
 - No point of ground is ever under two hulls.
 - A step is refused only if it's longer than a stride, or would take the berth onto a shoal or
-  against another.
+  against another. Nothing else that the fleet can do carries a hull farther than a stride.
 
 The proofs stop at the berth. That a hull is drawn inside it is only tested.
 
 **The salt.**
 
-- The crust starts unmarked, and a story changes it only by a boat's walking. A walk moves that one
+- The crust starts unmarked, and a story grazes it only by a boat's walking. A walk moves that one
   boat, by a stride at most, and marks the salt only inside its berth.
 - Every mark is on ground where the kind whose color it has could have floated, in the seed's sea.
+- A furrow keeps its color, whatever passes over it.
 
-That each boat walks just once in a step, and that grazing leaves any mark at all, are only tested.
+That nothing but grazing changes the salt, that a boat goes just one stride in a step, and that
+grazing leaves any mark at all are only tested, at every step of the default seed.
 
 **Saxaul.**
 
@@ -46,7 +48,7 @@ That each boat walks just once in a step, and that grazing leaves any mark at al
 - A shrub stands in a furrow that has weathered for over 2,300 of the story's 4,500 steps, and no
   shrub roots in an older furrow than one that rooted before it.
 
-That shrubs do come up is only tested.
+That shrubs do come up, and that it's the very oldest furrows that get them, are only tested.
 
 **The plates.**
 
@@ -71,11 +73,13 @@ Recognizing those names, and that the run then stops before it saves anything, a
   stands, the margin and the captions are there, and only the last plate has the shore in blue.
 - Every frame says that the seabed is imagined, a saved frame is the one that was drawn, and a seed
   repeats exactly.
+- The blue line shows every shape of coast, down to an island of one pixel.
 - The young follow their elders and make way for them, and a hungry herd moves on to fresh crust.
+  Herds that meet in a neck get past each other, and a journey that a shoal blocks is given up.
 - **The whole sea appears, and the herds keep moving.** test/inspection.stet watches a story from
-  start to finish, and judges it by the seabed's own depths. The gate runs 11 seeds, and
+  start to finish, and judges it by the seabed's own depths. The gate runs 14 seeds, and
   `sh slow/many_seas.sh` runs seeds 1 to 300 in five to ten minutes. Each sea has to meet these
-  limits, and three of the 11 are held to closer ones.
+  limits, and three of the 14 are held to closer ones.
 
 | In each sea | Limit |
 |-|-|
@@ -85,9 +89,11 @@ Recognizing those names, and that the run then stops before it saves anything, a
 | any part of the shore, and each harbor | within 25 pixels of a furrow |
 | any boat, at any time in the story | 700 steps at most within a berth's width of one place |
 
-**Not every seed meets them.** Seven of the seeds from 1 to 1,000 don't. In 483, 597, 712, 752 and
-927 a boat is held up for 750 to 2,400 steps, and in 882 and 903 one contour is only 86% to 89%
-shown. The habits were tuned on seeds up to 700, so the five in the last 300 are the fairer rate.
+**Not every seed meets them.** Of seeds 2001 to 2600, which the habits weren't tuned on, one
+doesn't. In 2360, and in 1350 too, only 97.7% of the shore is within 15 pixels of a furrow.
+
+No limit says how close the young keep to their elder. In about one sea in a hundred, a young boat
+is over 200 pixels from it for more than 700 steps, as in seed 2030.
 
 ## The code
 
