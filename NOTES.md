@@ -1,32 +1,40 @@
 # Notes
 
 ## Open questions
-- The spec gives no length for the sequence. The default is 300 frames, which is 1.9 GB of PPM.
-- "The chart must emerge solely from the animals' grazing" is read strictly: no harbor, island or
-  depth is named or numbered on the plain, even on the last plate. The margin is the chart's key.
-- The spec doesn't say how much of a contour may be missing, or how long a boat may be held up. Rule
-  4 is read as 90% of each contour and 98% of the shore, with no boat held up for over 700 steps.
-  A few seeds in a thousand still fall short of that. README.md names some.
-- Must the young always keep up with their elder? Now and then one is cut off by a crowd or a shoal,
-  and follows the shore alone for a long while. The alternative is to have it search for a way back.
-- Should a run be allowed to replace an earlier one's frames? It is today, one frame at a time, so a
-  run that's stopped or fails partway leaves its own first frames and the earlier sea's last ones.
-  The alternatives are to refuse any folder that has frames, or to delete them first.
+None.
 
 ## Rules that must always hold
 1. No boat ever crosses ground where it would have run aground.
-2. Hulls never overlap.
-3. The chart comes from grazing alone: the salt is marked only where a boat has been.
-4. By the end, the trails are depth contours, and the whole sea can be read from them.
+2. Hulls never overlap, at any zoom.
+3. The chart comes from grazing alone, at any zoom: the salt is marked only where a boat has been.
+   No harbor, island or depth is named or numbered on the plain. The margin is the chart's key.
+4. By the end, the trails are depth contours, and the whole sea can be read from them. That means
+   the limits in README.md, which a few seeds in a thousand may miss.
 5. Saxaul takes root only in old furrows, the oldest first.
-6. The true shore is shown on the last plate, and on no other.
+6. The true shore is shown on the last plate, which is step 4500 however long it's held. No frame
+   of an earlier step shows it.
 7. Every plate says that the seabed is imagined, and a seed always gives the same plates.
+8. Shots choose only what is seen. A seed's step has the same boats, trails and shrubs in every
+   film, and its whole view is always the same plate, byte for byte, whichever shot leads to it.
+9. A view lies within the plain, and nothing in it spills over the border.
+10. A film's years never run backward, and a bad list of shots is refused before anything is written
+    or listed.
 
 ## Other rules that a user would notice
 - A folder's frames of the same names are replaced. If it holds any `plate-N.ppm` that the run
   wouldn't replace, the run is refused, so that a finished run leaves just one sequence. Nothing is
   deleted. Two runs at once in one folder aren't kept apart.
-- Time passes more slowly in the early frames, so that the herds can be seen setting out.
+- Without shots, time passes more slowly in the early frames, so that the herds can be seen setting
+  out.
+- A shot's numbers are digits alone, with no sign. A `#` after a shot's words doesn't start a comment.
+- A file of shots may have CR LF line endings and a byte-order mark, and a comment may hold any bytes.
+- `--list` still needs a FOLDER or `-`, and doesn't look at it.
+- `follow` takes the elder of the kind's largest herd, or the first such herd if there's a tie. The
+  view is centered on its path, smoothed over the steps just before and after, so it depends on the
+  step alone, and stands still while a year is held.
+- The six rusts are easy to tell apart, and darker with depth.
+- Now and then a young boat is cut off by a crowd or a shoal, and follows the shore alone for a long
+  while. It doesn't search for a way back.
 - The skiffs' trail runs a little inside the blue line, since the whole hull has to clear the ground.
 - A hollow that's too small to feed a herd of some kind gets no contour at that depth, and nor does
   a creek that's too narrow for two of that kind to pass.
