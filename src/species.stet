@@ -10,12 +10,13 @@ pub table Kind  | draft: Int | reach: Int | pace: F64 | herd_size: Int | territo
   mother_ship   | 900        | 14         | 0.45      | 3              | 640
 }
 
-// The color of a kind's hull and trail. The deeper that a kind lives, the darker its rust.
+// The color of a kind's hull and trail. The deeper that a kind lives, the darker its rust. A thin
+// trail looks paler than the key, so each kind also differs in hue from the next.
 pub table rust(kind: Kind) -> u32 {
-  :skiff         => 0xc06a1e
-  :launch        => 0xb85a22
-  :seiner        => 0xa64520
-  :side_trawler  => 0x8e3520
-  :stern_trawler => 0x722a20
-  :mother_ship   => 0x522220
+  :skiff         => 0xd89e16
+  :launch        => 0xe46614
+  :seiner        => 0xc22e22
+  :side_trawler  => 0x703e0c
+  :stern_trawler => 0x60142c
+  :mother_ship   => 0x28120c
 }
