@@ -5,8 +5,6 @@ import ./outline { Point, point }
 import ./plate { faded_ink, ink }
 import ./story { last_step }
 
-const years = 60
-
 const small = Style { color: faded_ink, size: 12.0, tracking: 0.3 }
 
 fn centered(y: F64) -> Point { point(F64(plate.width) / 2.0, y) }
@@ -39,7 +37,7 @@ pub fn draw_standing(edit sheet: Canvas, seed: Int) {
 }
 
 pub fn draw_chapter(edit sheet: Canvas, step: Int) {
-  line = "Year {1 + step * (years - 1) / last_step}.   {chapter(step)}"
+  line = "Year {story.year_of(step)}.   {chapter(step)}"
   write(edit sheet, line, centered(1012.0), Style { color: ink, size: 17.0, is_italic: true })
 }
 

@@ -22,21 +22,21 @@ pub fn background(seed: Int) -> Canvas {
   sheet
 }
 
-// Runs the story on as far as a frame, and draws it over the background.
-pub fn draw(edit sheet: Canvas, edit tale: Story, number: Int, count: Int) {
-  require 1 <= number <= count
+// Runs the story on as far as a step, and draws it over the background.
+pub fn draw(edit sheet: Canvas, edit tale: Story, step: Int) {
+  require tale.step <= step <= story.last_step
 
-  claim if number < count { shore.draw never called }
-  claim if number == count { shore.draw called }
-  claim tale.step == max(story.step_of_frame(number, count), old tale.step)
+  claim if step < story.last_step { shore.draw never called }
+  claim if step == story.last_step { shore.draw called }
+  claim tale.step == step
 
   // Each layer is drawn once, from the story as it then stands.
   claim captions.draw_chapter.calls.size == 1 and chart.draw_trails.calls.size == 1
   claim chart.draw_shrubs.calls.size == 1 and chart.draw_boats.calls.size == 1
-  claim every captions.draw_chapter(_, step) returned _ { step == tale.step }
+  claim every captions.draw_chapter(_, shown) returned _ { shown == tale.step }
   claim every chart.draw_trails(_, marks) returned _ { identical(marks, tale.plain.crust) }
-  claim every chart.draw_shrubs(_, shrubs, step) returned _ {
-    identical(shrubs, tale.grove.shrubs) and step == tale.step
+  claim every chart.draw_shrubs(_, shrubs, shown) returned _ {
+    identical(shrubs, tale.grove.shrubs) and shown == tale.step
   }
 
   claim every chart.draw_boats(_, boats) returned _ {
@@ -56,10 +56,10 @@ pub fn draw(edit sheet: Canvas, edit tale: Story, number: Int, count: Int) {
     shore.draw,
   ]
 
-  tale.advance_to(story.step_of_frame(number, count))
+  tale.advance_to(step)
   captions.draw_chapter(edit sheet, tale.step)
   chart.draw_trails(edit sheet, tale.plain.crust)
   chart.draw_shrubs(edit sheet, tale.grove.shrubs, tale.step)
-  if number == count { shore.draw(edit sheet, tale.plain.boats.seabed) }
+  if step == story.last_step { shore.draw(edit sheet, tale.plain.boats.seabed) }
   chart.draw_boats(edit sheet, tale.sightings())
 }

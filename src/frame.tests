@@ -134,7 +134,7 @@ test "a plate shows the story's trails, boats and shrubs where they are, and not
   var tale = Story(seed)
   for number in [1, 40, count - 1, count] {
     var sheet = copy standing
-    draw(edit sheet, edit tale, number, count)
+    draw(edit sheet, edit tale, story.step_of_frame(number, count))
     expect tale.step == story.step_of_frame(number, count)
     check_trails(sheet, blank, tale, number == count)
     check_boats(sheet, tale)

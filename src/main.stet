@@ -2,7 +2,9 @@
 import cli
 import io
 import ./canvas { Canvas }
+import ./field
 import ./frame
+import ./plate
 import ./seabed
 import ./story { Story }
 
@@ -20,6 +22,7 @@ data Options {
   out: cli.FileOrDash,       // the folder for the frames, or - to print them one after another
   seed: Int = 1960,          // which sea to imagine
   frames: FrameCount = 300,  // how many frames tell the story; 1 gives just the last plate
+  list: Bool,                // draw nothing, and print each frame's number, year, step and view
 }
 
 Options is cli.Cli {
@@ -66,7 +69,7 @@ fn write_frames(options: Options) {
   background = frame.background(options.seed)
   for number in 1..=options.frames {
     var sheet = copy background
-    frame.draw(edit sheet, edit tale, number, options.frames)
+    frame.draw(edit sheet, edit tale, story.step_of_frame(number, options.frames))
     if folder is some(path) {
       io.save("{path}/{frame_name(number, options.frames)}", sheet.ppm(), durable: false)
     } else {
@@ -75,9 +78,27 @@ fn write_frames(options: Options) {
   }
 }
 
+fn list_frames(count: FrameCount) {
+  claim never uses files
+
+  view = "{plate.plain_left} {plate.plain_top} {field.width} {field.height}"
+  io.with_stdout(
+    add => for number in 1..=count {
+      step = story.step_of_frame(number, count)
+      add("{number} {story.year_of(step)} {step} {view}\n")
+    }
+  )
+}
+
+fn run(options: Options) {
+  claim if options.list { write_frames never called }
+
+  if options.list { list_frames(options.frames) } else { write_frames(options) }
+}
+
 fn main() -> u8 {
   options = cli.read<Options>("herds") catch e { return cli.report(e) }
-  write_frames(options) catch e {
+  run(options) catch e {
     return match e {
       LeftoverFrame(old_frame) => io.report(
         1,

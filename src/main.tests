@@ -59,7 +59,7 @@ test "every frame is saved as drawn, with its caption, and only the last has any
       expect ppm.starts_with(header) and ppm.size == header.size + 1920 * 1080 * 3
       expect foot(ppm) == foot(captioned)
       var sheet = copy background
-      frame.draw(edit sheet, edit tale, number, 3)
+      frame.draw(edit sheet, edit tale, story.step_of_frame(number, 3))
       expect ppm == sheet.ppm()
       blue = count_blue(ppm[header.size..])
       expect if number == 3 { 4_000 < blue < 20_000 } else { blue == 0 }
@@ -92,5 +92,15 @@ test "it reports a wrong option, and a folder that can't be made" with scenarios
     expect run_command("").exit_code == 2
     expect run_command("new --frames 0").exit_code == 2
     expect run_command("file").exit_code == 1
+  })
+}
+
+test "--list prints the frames of a plain sequence, and touches no folder" with scenarios {
+  folder = each("-", "new", "old", "file")
+  with_tool(() => {
+    stdout = "1 1 0 320 122 1280 840\n2 60 4500 320 122 1280 840\n"
+    expect run_command("{folder} --frames 2 --list") == CommandResult { stdout }
+    expect run_command("{folder} --list").stdout.lines().size == 300
+    expect scenarios.main_host().edit_disk(disk => disk.files.size) == 2
   })
 }

@@ -13,6 +13,7 @@ import ./seabed
 import ./species { Kind }
 
 pub const last_step = 4500
+pub const last_year = 60
 
 pub type Story {
   pub readonly plain: Plain,
@@ -122,6 +123,9 @@ fn Story.heading_of(self, index: Int) -> Point {
 
   panic("every hull belongs to a herd")
 }
+
+// The year in a step's caption.
+pub fn year_of(step: Int) -> Int { 1 + step * (last_year - 1) / last_step }
 
 // The step that a frame shows. Frames count from 1. Time gathers speed, so that the herds can be
 // watched as they set out.

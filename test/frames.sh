@@ -23,3 +23,7 @@ if cmp -s other/plate-0001.ppm three/plate-0003.ppm; then
   echo "two seeds gave the same sea"
   exit 1
 fi
+
+# A list makes no folder.
+test "$("$PROGRAM" listed --list | wc -l)" -eq 300
+test ! -e listed
