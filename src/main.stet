@@ -2,10 +2,10 @@
 import cli
 import io
 import ./canvas { Canvas }
-import ./field
+import ./film { Film }
 import ./frame
-import ./plate
 import ./seabed
+import ./shots { BadShot, NoShots }
 import ./story { Story }
 
 // Saving a frame is the only way that a file is changed, so nothing is ever deleted.
@@ -17,16 +17,20 @@ claim never uses Canvas.blend except [frame.background, frame.draw]
 
 type FrameCount = Int where it >= 1, "must be at least 1"
 
+const usual_frames = 300
+
 // Draws Herds of the Former Sea as a sequence of PPM frames, of 6 MB each.
 data Options {
-  out: cli.FileOrDash,       // the folder for the frames, or - to print them one after another
-  seed: Int = 1960,          // which sea to imagine
-  frames: FrameCount = 300,  // how many frames tell the story; 1 gives just the last plate
-  list: Bool,                // draw nothing, and print each frame's number, year, step and view
-}
+  out: cli.FileOrDash,  // the folder for the frames, or - to print them one after another
+  seed: Int = 1960,     // which sea to imagine
+  // how many frames tell the story (300 by default); 1 gives just the last plate
+  frames: FrameCount?,
+  shots: cli.File?,  // cut a film from this file's shots, each a line of FRAMES FROM TO VIEW
+  list: Bool,        // draw nothing, and print each frame's number, year, step and view
+} where frames is none or shots is none, "--shots takes the place of --frames, so give just one"
 
 Options is cli.Cli {
-  out as "FOLDER", seed as "-s --seed N", frames as "-n --frames N"
+  out as "FOLDER", seed as "-s --seed N", frames as "-n --frames N", shots as "--shots FILE"
 }
 
 type LeftoverFrame { name: Text }
@@ -61,45 +65,58 @@ fn prepare_folder(folder: Path, count: FrameCount) {
   }
 }
 
-fn write_frames(options: Options) {
-  folder = options.out.path()
-  if folder is some(path) { prepare_folder(path, options.frames) }
+fn write_frames(reel: Film, seed: Int, folder: Path?) {
+  count = reel.frame_count()
+  if folder is some(path) { prepare_folder(path, count) }
 
-  var tale = Story(options.seed)
-  background = frame.background(options.seed)
-  for number in 1..=options.frames {
+  var tale = Story(seed)
+  background = frame.background(seed)
+  reel.play(next => {
     var sheet = copy background
-    frame.draw(edit sheet, edit tale, story.step_of_frame(number, options.frames))
+    frame.draw(edit sheet, edit tale, next.step)
     if folder is some(path) {
-      io.save("{path}/{frame_name(number, options.frames)}", sheet.ppm(), durable: false)
+      io.save("{path}/{frame_name(next.number, count)}", sheet.ppm(), durable: false)
     } else {
       io.write_stdout(sheet.ppm())
     }
-  }
+  })
 }
 
-fn list_frames(count: FrameCount) {
+fn list_frames(reel: Film) {
   claim never uses files
 
-  view = "{plate.plain_left} {plate.plain_top} {field.width} {field.height}"
-  io.with_stdout(
-    add => for number in 1..=count {
-      step = story.step_of_frame(number, count)
-      add("{number} {story.year_of(step)} {step} {view}\n")
-    }
-  )
+  io.with_stdout(add => reel.play(next => add(next.listing())))
+}
+
+fn chosen_film(options: Options) -> Film {
+  claim never uses files except [files.read]
+
+  file = options.shots else return :plates(options.frames else usual_frames)
+  :cut(shots.parse(io.reader(file.path()).read_all().utf8_lossy()))
 }
 
 fn run(options: Options) {
   claim if options.list { write_frames never called }
 
-  if options.list { list_frames(options.frames) } else { write_frames(options) }
+  // Every shot has been accepted before anything is written or listed.
+  claim before write_frames(_, _, _) { chosen_film returned _ }
+  claim before list_frames(_) { chosen_film returned _ }
+  claim never uses files except [chosen_film, write_frames]
+
+  reel = chosen_film(options)
+  if options.list {
+    list_frames(reel)
+  } else {
+    write_frames(reel, options.seed, options.out.path())
+  }
 }
 
 fn main() -> u8 {
   options = cli.read<Options>("herds") catch e { return cli.report(e) }
   run(options) catch e {
     return match e {
+      BadShot(bad) => io.report(2, "herds: line {bad.line}: {bad.fault.message}")
+      NoShots(_) => io.report(2, "herds: the file has no shots")
       LeftoverFrame(old_frame) => io.report(
         1,
         "herds: {old_frame.name} is left from another run; remove it, or use another folder",

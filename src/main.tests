@@ -104,3 +104,57 @@ test "--list prints the frames of a plain sequence, and touches no folder" with 
     expect scenarios.main_host().edit_disk(disk => disk.files.size) == 2
   })
 }
+
+// Runs the command with a file of shots.
+fn run_shots(arguments: Str, file: [u8]) -> CommandResult {
+  write_file("film.txt", file)
+  run_command("{arguments} --shots film.txt")
+}
+
+test "shots are listed straight through, and a year stands for its first step" with scenarios {
+  with_tool(() => {
+    file = "# The herds set out, and the sea appears.\n1 1 1 whole\n3 1 2 whole\n\n2\t59  60 whole\n2 60 60 whole\n"
+    stdout = """
+      1 1 0 320 122 1280 840
+      2 1 25 320 122 1280 840
+      3 1 51 320 122 1280 840
+      4 2 77 320 122 1280 840
+      5 59 4462 320 122 1280 840
+      6 60 4500 320 122 1280 840
+      7 60 4500 320 122 1280 840
+      8 60 4500 320 122 1280 840
+
+      """
+    expect run_shots("- --list", file) == CommandResult { stdout }
+
+    // A comment needn't be UTF-8.
+    expect run_shots("- --list", concat(["#", [0xe9], file])) == CommandResult { stdout }
+  })
+}
+
+test "bad shots are refused before anything is written or listed" with scenarios {
+  to = each("new", "-", "- --list")
+  with_tool(() => {
+    backward = "# Time runs backward.\n2 1 20 whole\n\n2 19 30 whole\n2 30 40 at 900 500 9\n"
+    expect run_shots(to, backward)
+      == CommandResult { exit_code: 2, stderr: "herds: line 4: the years run backward\n" }
+    expect run_shots(to, "# None.\n")
+      == CommandResult { exit_code: 2, stderr: "herds: the file has no shots\n" }
+
+    both = run_shots("{to} --frames 300", "1 60 60 whole\n")
+    expect both.exit_code == 2 and both.stdout == "" and both.stderr.contains("--frames")
+    for name in ["missing.txt", "old"] {
+      unread = run_command("{to} --shots {name}")
+      expect unread.exit_code == 1 and unread.stdout == "" and unread.stderr.contains(name)
+    }
+
+    expect read_file_bytes("new/plate-0001.ppm") is none
+  })
+}
+
+test "a film won't mix its frames with those of a longer one" with scenarios {
+  with_tool(() => {
+    stderr = "herds: plate-0003.ppm is left from another run; remove it, or use another folder\n"
+    expect run_shots("old", "2 1 1 whole\n") == CommandResult { exit_code: 1, stderr }
+  })
+}

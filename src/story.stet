@@ -15,6 +15,8 @@ import ./species { Kind }
 pub const last_step = 4500
 pub const last_year = 60
 
+pub type Year = Int where 1 <= it <= last_year
+
 pub type Story {
   pub readonly plain: Plain,
   pub readonly grove: Grove,
@@ -127,8 +129,16 @@ fn Story.heading_of(self, index: Int) -> Point {
 // The year in a step's caption.
 pub fn year_of(step: Int) -> Int { 1 + step * (last_year - 1) / last_step }
 
-// The step that a frame shows. Frames count from 1. Time gathers speed, so that the herds can be
-// watched as they set out.
+// The first step whose caption shows a year.
+pub fn first_step_of(year: Year) -> Int {
+  claim 0 <= result <= last_step and year_of(result) == year
+  claim every step in 0..result { year_of(step) < year }
+
+  ((year - 1) * last_step).ceil_div(last_year - 1)
+}
+
+// The step that a frame shows, if there are no shots. Frames count from 1. Time gathers speed, so
+// that the herds can be watched as they set out.
 pub fn step_of_frame(number: Int, count: Int) -> Int {
   require 1 <= number <= count
 

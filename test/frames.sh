@@ -27,3 +27,19 @@ fi
 # A list makes no folder.
 test "$("$PROGRAM" listed --list | wc -l)" -eq 300
 test ! -e listed
+
+# A film has the same plates as a plain sequence, and holds the last one.
+printf '1 1 1 whole\n2 60 60 whole\n' > held.txt
+"$PROGRAM" held --shots held.txt
+test "$(ls held | wc -l)" -eq 3
+cmp held/plate-0001.ppm three/plate-0001.ppm
+cmp held/plate-0002.ppm three/plate-0003.ppm
+cmp held/plate-0003.ppm three/plate-0003.ppm
+
+# The shots may come through a pipe, and bad ones make no folder.
+test "$(cat held.txt | "$PROGRAM" - --shots /dev/stdin --list | wc -l)" -eq 3
+echo '1 2 1 whole' > bad.txt
+code=0
+"$PROGRAM" refused --shots bad.txt 2> /dev/null || code=$?
+test $code -eq 2
+test ! -e refused

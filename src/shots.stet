@@ -1,0 +1,78 @@
+// Reads a list of shots, which has a line of FRAMES FROM TO VIEW for each.
+import ./story { Year }
+
+pub type Length = Int where 1 <= it <= 100_000
+
+pub data Shot { frames: Length, from: Year, to: Year }
+
+pub table Fault | message: LogLine {
+  wrong_words   | "expected FRAMES FROM TO VIEW"
+  bad_length    | "FRAMES must be a whole number from 1 to 100000"
+  bad_year      | "FROM and TO must be whole years from 1 to 60"
+  runs_backward | "the years run backward"
+  bad_view      | "VIEW must be whole"
+}
+
+// Lines count from 1, and include the blank ones and the comments.
+pub data BadShot { line: Int, fault: Fault }
+pub data NoShots {}
+
+const blanks = ascii_set(" \t")
+
+pub fn parse(file: Str) -> List<Shot> {
+  claim if succeeds { result.size > 0 }
+  claim if succeeds {
+    every shot in result { shot.from <= shot.to }
+  }
+
+  claim if succeeds {
+    every i in 1..result.size { result[i - 1].to <= result[i].from }
+  }
+
+  var shots = List<Shot>()
+  for index, text in file.lines() {
+    words = text.split_in(blanks).filter(word => not word.is_empty())
+    if words.is_empty() or words[0].starts_with("#") { continue }
+    shot = parse_shot(words, shots.last()?.to else 1) catch fault {
+      fail BadShot { line: index + 1, fault }
+    }
+
+    shots.push(shot)
+  }
+
+  if shots.is_empty() { fail NoShots {} }
+  shots
+}
+
+fn parse_shot(words: [Str], earliest: Year) -> Shot {
+  claim if succeeds { earliest <= result.from <= result.to }
+
+  if words.size < 4 { fail Fault.wrong_words }
+  frames = number(words[0], 1, 100_000) else fail Fault.bad_length
+  from = number(words[1], 1, story.last_year) else fail Fault.bad_year
+  to = number(words[2], 1, story.last_year) else fail Fault.bad_year
+  if not (earliest <= from <= to) { fail Fault.runs_backward }
+  ["whole"] = words[3..] else fail Fault.bad_view
+  Shot { frames, from, to }
+}
+
+fn number(word: Str, least: Int, most: Int) -> Int? {
+  value = try word.parse_digits(10)
+  if least <= value <= most { value } else { none }
+}
+
+// The step that a shot's kth frame shows.
+pub fn Shot.step(self, k: Int) -> Int {
+  require 1 <= k <= @frames, @from <= @to
+
+  spec start = story.first_step_of(@from)
+  spec end = story.first_step_of(@to)
+  claim (result - start) * @frames <= (end - start) * k < (result - start + 1) * @frames
+  claim start <= result <= end
+
+  // So the shore, which is the last step's, can't be seen before a shot gets to year 60.
+  claim (result == story.last_step) == (@to == 60 and (@from == 60 or k == @frames))
+
+  (first, last) = (story.first_step_of(@from), story.first_step_of(@to))
+  first + (last - first) * k / @frames
+}

@@ -1,0 +1,35 @@
+fn fault_in(line: Str) -> Fault? {
+  _ = parse(line) catch BadShot(bad) { return bad.fault }
+  none
+}
+
+test fault_in {
+  "1 1 1 whole"                    => none
+  "100000 60 60 whole"             => none
+  " \t007\t 1  60 whole \t"        => none
+  "1 1 1"                          => :wrong_words
+  "0 1 1 whole"                    => :bad_length
+  "100001 1 1 whole"               => :bad_length
+  "1.5 1 1 whole"                  => :bad_length
+  "+1 1 1 whole"                   => :bad_length
+  "99999999999999999999 1 1 whole" => :bad_length
+  "1 0 1 whole"                    => :bad_year
+  "1 1 61 whole"                   => :bad_year
+  "1 -1 1 whole"                   => :bad_year
+  "1 2 1 whole"                    => :runs_backward
+  "1 1 1 Whole"                    => :bad_view
+  "1 1 1 whole 2"                  => :bad_view
+  "1 1 1 whole # the start"        => :bad_view
+}
+
+test "years may be held or skipped, and the first bad line is named" {
+  expect parse("\u{feff}#a\r\n2 1 5 whole\r\n \t\r\n  # b\r\n3 5 5 whole\r\n4 9 60 whole")
+      .map(shot => (shot.frames, shot.from, shot.to))
+    == [(2, 1, 5), (3, 5, 5), (4, 9, 60)]
+  expect parse("# a\n2 1 20 whole\n\n2 19 30 whole\nnonsense\n") fails BadShot {
+    line: 4,
+    fault: :runs_backward,
+  }
+}
+
+expect parse(each("", "\n \n", "# 1 1 1 whole\n")) fails NoShots {}
