@@ -9,7 +9,7 @@ pub data Pen { color: Color, thick: F64, thin: F64, opacity: F64 = 1.0 }
 pub type Canvas { pub readonly width: Size, pub readonly height: Size, bytes: List<u8> }
 
 // The pixels from `left` and `top` up to, but not including, `right` and `bottom`.
-data Window { left: Int, top: Int, right: Int, bottom: Int }
+pub data Window { left: Int, top: Int, right: Int, bottom: Int }
 
 const scanlines_per_pixel = 4
 

@@ -1,6 +1,6 @@
 // Lays out a plate of the field guide.
 import shading
-import ./canvas { Canvas, color, round_pen }
+import ./canvas { Canvas, Color, color, round_pen }
 import ./field
 import ./outline { Point, point }
 
@@ -38,12 +38,20 @@ pub fn on_plate(p: Point) -> Point { p + point(F64(plain_left), F64(plain_top)) 
 fn draw_salt(edit sheet: Canvas) {
   for cell in 0..field.area {
     (x, y) = (plain_left + cell % field.width, plain_top + cell / field.width)
-    at = field.center(cell)
-    drift = field.noise(at.times(point(0.5, 1.0)), 110.0, 3)
-    crack = max(0.0, 1.0 - field.noise(at, 26.0, 2).abs() * 45.0) * max(0.0, drift + 0.25)
-    stipple = if F64(shading.random(cell)) < 0.012 + 0.04 * drift { 0.3 } else { 0.0 }
-    sheet.blend(x, y, salt.mix(salt_shadow, 0.03 + 0.04 * drift + 0.3 * crack + stipple), 1.0)
+    drift = drift_at(field.center(cell))
+    crack = crack_at(field.center(cell), drift, 1.0)
+    stipple = if has_speck(cell, drift) { 0.3 } else { 0.0 }
+    sheet.blend(x, y, salt_in(0.03 + 0.04 * drift + 0.3 * crack + stipple), 1.0)
   }
+}
+
+pub fn salt_in(shadow: F64) -> Color { salt.mix(salt_shadow, shadow) }
+pub fn drift_at(at: Point) -> F64 { field.noise(at.times(point(0.5, 1.0)), 110.0, 3) }
+pub fn has_speck(cell: Int, drift: F64) -> Bool { F64(shading.random(cell)) < 0.012 + 0.04 * drift }
+
+// A greater `fineness` makes the cracks narrower.
+pub fn crack_at(at: Point, drift: F64, fineness: F64) -> F64 {
+  max(0.0, 1.0 - field.noise(at, 26.0, 2).abs() * 45.0 * fineness) * max(0.0, drift + 0.25)
 }
 
 // A chart's border: two rules, with a checkered scale between them.
