@@ -38,6 +38,13 @@ fn Pen.width_along(self, stroke: Point) -> F64 {
   @thin + (@thick - @thin) * across_nib * across_nib
 }
 
+// The ink of ruled lines `pitch` apart, which swell from nothing to solid as `darkness` nears 1.
+pub fn ruled(across: F64, pitch: F64, darkness: F64) -> F64 {
+  from_line = (across.floor_mod(pitch) - pitch / 2.0).abs()
+  half_width = max(darkness, 0.0) * pitch / 2.0
+  max(min(from_line + half_width, 0.5) - max(from_line - half_width, -0.5), 0.0)
+}
+
 pub fn Canvas.new(width: Size, height: Size, background: Color) -> Canvas {
   pixel = [background.red, background.green, background.blue]
   Canvas { width, height, bytes: List.filled_by(width * height * 3, i => pixel[i % 3]) }

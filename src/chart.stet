@@ -9,10 +9,10 @@ import ./outline { Outline, Point, point }
 import ./plate { ink }
 import ./saxaul { Shrub }
 import ./species
+import ./trails { bare_bed }
 
 pub data Sighting { hull: Hull, heading: Point }
 
-const bare_bed = color(0xd9c7a2)
 const foliage = color(0x55693a)
 const bark = color(0x3c3d28)
 const cabin = color(0xf1e8d4)
@@ -36,8 +36,8 @@ pub fn draw_trails(edit sheet: Canvas, marks: Crust) {
   for cell, patch in marks.patches {
     if patch.cropped == 0 and patch.rust == 0 { continue }
     (x, y) = (plate.plain_left + cell % field.width, plate.plain_top + cell / field.width)
-    sheet.blend(x, y, bare_bed, 0.75 * (F64(patch.cropped) / F64(crust.thickness)).sqrt())
-    sheet.blend(x, y, color(species.rust(patch.kind)), F64(patch.rust) / F64(patch.rust + 170))
+    sheet.blend(x, y, bare_bed, trails.bareness(patch))
+    sheet.blend(x, y, color(species.rust(patch.kind)), trails.stain(patch))
   }
 }
 

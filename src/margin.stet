@@ -1,6 +1,6 @@
 // The field guide's margin: each kind engraved in profile and labeled, which is also the chart's
 // key.
-import ./canvas { Canvas, color, round_pen }
+import ./canvas { Canvas, color, round_pen, ruled }
 import ./chart
 import ./field
 import ./lettering { Style, write }
@@ -67,13 +67,6 @@ fn draw_label(edit sheet: Canvas, kind: Kind) {
   // A sample of its trail.
   trail = outline.parse("-82,97 ~-72,90 -62,96 ~-52,102 -42,95")
   sheet.stroke(outline.moved(trail, p => at + p), round_pen(color(species.rust(kind)), 2.2))
-}
-
-// The ink of ruled lines `pitch` apart, which swell from nothing to solid as `darkness` nears 1.
-fn ruled(across: F64, pitch: F64, darkness: F64) -> F64 {
-  from_line = (across.floor_mod(pitch) - pitch / 2.0).abs()
-  half_width = max(darkness, 0.0) * pitch / 2.0
-  max(min(from_line + half_width, 0.5) - max(from_line - half_width, -0.5), 0.0)
 }
 
 fn draw_ground(edit sheet: Canvas, at: Point) {
