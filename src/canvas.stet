@@ -6,7 +6,12 @@ pub data Color { red: u8, green: u8, blue: u8 }
 // A broad nib, which draws `thick` downstrokes and `thin` cross strokes.
 pub data Pen { color: Color, thick: F64, thin: F64, opacity: F64 = 1.0 }
 
-pub type Canvas { pub readonly width: Size, pub readonly height: Size, bytes: List<u8> }
+pub type Canvas {
+  pub readonly width: Size,
+  pub readonly height: Size,
+  bytes: List<u8>,
+  opening: Window,  // Strokes and fills are cut off at its edges.
+}
 
 // The pixels from `left` and `top` up to, but not including, `right` and `bottom`.
 pub data Window { left: Int, top: Int, right: Int, bottom: Int }
@@ -47,7 +52,20 @@ pub fn ruled(across: F64, pitch: F64, darkness: F64) -> F64 {
 
 pub fn Canvas.new(width: Size, height: Size, background: Color) -> Canvas {
   pixel = [background.red, background.green, background.blue]
-  Canvas { width, height, bytes: List.filled_by(width * height * 3, i => pixel[i % 3]) }
+  Canvas {
+    width,
+    height,
+    bytes: List.filled_by(width * height * 3, i => pixel[i % 3]),
+    opening: Window { left: 0, top: 0, right: width, bottom: height },
+  }
+}
+
+// Masks off all but a window, so that no later stroke or fill puts ink outside it.
+pub fn Canvas.mask(edit self, opening: Window) {
+  require 0 <= opening.left <= opening.right <= @width,
+    0 <= opening.top <= opening.bottom <= @height
+
+  @opening = opening
 }
 
 pub fn Canvas.ppm(self) -> List<u8> { concat(["P6\n{@width} {@height}\n255\n", @bytes]) }
@@ -79,10 +97,10 @@ fn Canvas.window_around(self, points: [Point], margin: F64) -> Window {
   }
 
   Window {
-    left: (low.x - margin).floor().to_int_clamped(0, @width),
-    top: (low.y - margin).floor().to_int_clamped(0, @height),
-    right: (high.x + margin).ceil().to_int_clamped(0, @width),
-    bottom: (high.y + margin).ceil().to_int_clamped(0, @height),
+    left: (low.x - margin).floor().to_int_clamped(@opening.left, @opening.right),
+    top: (low.y - margin).floor().to_int_clamped(@opening.top, @opening.bottom),
+    right: (high.x + margin).ceil().to_int_clamped(@opening.left, @opening.right),
+    bottom: (high.y + margin).ceil().to_int_clamped(@opening.top, @opening.bottom),
   }
 }
 

@@ -23,6 +23,15 @@ expect sketch((edit c) => c.fill(outline.parse("-9,-9 9,-9 9,9 -9,9; 2,1 3,1 3,2
 expect sketch((edit c) => c.stroke(outline.parse("-9,1.5 2.5,1.5"), round_pen(black, 1.0)))
   == "..... ###.. ....."
 
+test "a mask cuts off strokes and fills" {
+  is_stroke = each(true, false)
+  expect sketch((edit c) => {
+    c.mask(Window { left: 1, top: 1, right: 4, bottom: 2 })
+    shape = outline.rectangle(point(-1, -1), point(3, 9))
+    if is_stroke { c.stroke(shape, round_pen(black, 9.0)) } else { c.fill(shape, black) }
+  }) == if is_stroke { "..... .###. ....." } else { "..... .##.. ....." }
+}
+
 test "a joint is no darker than the rest of its line" {
   var picture = Canvas(5, 3, white)
   picture.stroke(outline.parse("0,1.5 2.5,1.5 5,1.5"), round_pen(black, 1.0, 0.5))

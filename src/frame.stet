@@ -2,6 +2,7 @@
 import ./canvas { Canvas }
 import ./captions
 import ./chart
+import ./lens
 import ./margin
 import ./plate
 import ./seabed
@@ -44,7 +45,7 @@ pub fn draw(edit sheet: Canvas, edit tale: Story, step: Int) {
       and every i, boat in boats { boat.hull == tale.plain.boats.hulls[i] }
   }
 
-  claim every shore.draw(_, sea) returned _ { identical(sea, tale.plain.boats.seabed) }
+  claim every shore.draw(_, sea, _) returned _ { identical(sea, tale.plain.boats.seabed) }
 
   // Nothing else puts ink on the plate, and of these only the shore is given the seabed.
   claim never uses seabed.invent
@@ -60,6 +61,6 @@ pub fn draw(edit sheet: Canvas, edit tale: Story, step: Int) {
   captions.draw_chapter(edit sheet, tale.step)
   chart.draw_trails(edit sheet, tale.plain.crust)
   chart.draw_shrubs(edit sheet, tale.grove.shrubs, tale.step)
-  if step == story.last_step { shore.draw(edit sheet, tale.plain.boats.seabed) }
+  if step == story.last_step { shore.draw(edit sheet, tale.plain.boats.seabed, lens.whole) }
   chart.draw_boats(edit sheet, tale.sightings())
 }
