@@ -36,11 +36,11 @@ pub fn draw(edit sheet: Canvas, edit tale: Story, step: Int) {
   claim chart.draw_shrubs.calls.size == 1 and chart.draw_boats.calls.size == 1
   claim every captions.draw_chapter(_, shown) returned _ { shown == tale.step }
   claim every chart.draw_trails(_, marks) returned _ { identical(marks, tale.plain.crust) }
-  claim every chart.draw_shrubs(_, shrubs, shown) returned _ {
+  claim every chart.draw_shrubs(_, shrubs, shown, _) returned _ {
     identical(shrubs, tale.grove.shrubs) and shown == tale.step
   }
 
-  claim every chart.draw_boats(_, boats) returned _ {
+  claim every chart.draw_boats(_, boats, _) returned _ {
     boats.size == tale.plain.boats.hulls.size
       and every i, boat in boats { boat.hull == tale.plain.boats.hulls[i] }
   }
@@ -60,7 +60,7 @@ pub fn draw(edit sheet: Canvas, edit tale: Story, step: Int) {
   tale.advance_to(step)
   captions.draw_chapter(edit sheet, tale.step)
   chart.draw_trails(edit sheet, tale.plain.crust)
-  chart.draw_shrubs(edit sheet, tale.grove.shrubs, tale.step)
+  chart.draw_shrubs(edit sheet, tale.grove.shrubs, tale.step, lens.whole)
   if step == story.last_step { shore.draw(edit sheet, tale.plain.boats.seabed, lens.whole) }
-  chart.draw_boats(edit sheet, tale.sightings())
+  chart.draw_boats(edit sheet, tale.sightings(), lens.whole)
 }
