@@ -1,11 +1,10 @@
 // Chooses what each frame shows.
-import ./field
-import ./plate
-import ./shots { Shot }
+import ./camera { View, grain }
+import ./shots { Aim, Shot }
 import ./story
 
 // Frames count from 1, straight through the film.
-pub data Frame { number: Int, step: Int }
+pub data Frame { number: Int, step: Int, view: View }
 
 pub type Film =
   | plates(count: Int)  // The whole story, in this many frames.
@@ -22,20 +21,29 @@ pub fn Film.frame_count(self) -> Int {
 pub fn Film.play<E>(self, show: fn(Frame) fails E) {
   match self {
     :plates(count) => for number in 1..=count {
-      show(Frame { number, step: story.step_of_frame(number, count) })
+      show(Frame { number, step: story.step_of_frame(number, count), view: camera.whole() })
     }
     :cut(list) => {
       var shown = 0
       for shot in list {
-        for k in 1..=shot.frames { show(Frame { number: shown + k, step: shot.step(k) }) }
+        for k in 1..=shot.frames {
+          show(Frame { number: shown + k, step: shot.step(k), view: view_of(shot.aim) })
+        }
+
         shown += shot.frames
       }
     }
   }
 }
 
+fn view_of(aim: Aim) -> View {
+  match aim {
+    :whole => camera.whole()
+    :at(x, y, zoom) => camera.around(x * grain, y * grain, zoom)
+  }
+}
+
 // Its line in the list of frames.
 pub fn Frame.listing(self) -> Text {
-  view = "{plate.plain_left} {plate.plain_top} {field.width} {field.height}"
-  "{@number} {story.year_of(@step)} {@step} {view}\n"
+  "{@number} {story.year_of(@step)} {@step} {@view.listing()}\n"
 }

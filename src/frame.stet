@@ -2,12 +2,14 @@
 import ./canvas { Canvas }
 import ./captions
 import ./chart
-import ./lens
+import ./lens { Lens }
 import ./margin
 import ./plate
+import ./salt
 import ./seabed
 import ./shore
 import ./story { Story }
+import ./trails
 
 // All that's the same in every frame of a sequence.
 pub fn background(seed: Int) -> Canvas {
@@ -23,8 +25,8 @@ pub fn background(seed: Int) -> Canvas {
   sheet
 }
 
-// Runs the story on as far as a step, and draws it over the background.
-pub fn draw(edit sheet: Canvas, edit tale: Story, step: Int) {
+// Runs the story on as far as a step, and draws a view of it over the background.
+pub fn draw(edit sheet: Canvas, edit tale: Story, step: Int, view: Lens) {
   require tale.step <= step <= story.last_step
 
   claim if step < story.last_step { shore.draw never called }
@@ -32,10 +34,13 @@ pub fn draw(edit sheet: Canvas, edit tale: Story, step: Int) {
   claim tale.step == step
 
   // Each layer is drawn once, from the story as it then stands.
-  claim captions.draw_chapter.calls.size == 1 and chart.draw_trails.calls.size == 1
+  claim captions.draw_chapter.calls.size == 1
+  claim chart.draw_trails.calls.size == if view.is_whole() { 1 } else { 0 }
+  claim trails.draw_close.calls.size == if view.is_whole() { 0 } else { 1 }
   claim chart.draw_shrubs.calls.size == 1 and chart.draw_boats.calls.size == 1
   claim every captions.draw_chapter(_, shown) returned _ { shown == tale.step }
   claim every chart.draw_trails(_, marks) returned _ { identical(marks, tale.plain.crust) }
+  claim every trails.draw_close(_, marks, _) returned _ { identical(marks, tale.plain.crust) }
   claim every chart.draw_shrubs(_, shrubs, shown, _) returned _ {
     identical(shrubs, tale.grove.shrubs) and shown == tale.step
   }
@@ -51,7 +56,9 @@ pub fn draw(edit sheet: Canvas, edit tale: Story, step: Int) {
   claim never uses seabed.invent
   claim never uses Canvas.blend except [
     captions.draw_chapter,
+    salt.draw_close,
     chart.draw_trails,
+    trails.draw_close,
     chart.draw_shrubs,
     chart.draw_boats,
     shore.draw,
@@ -59,8 +66,15 @@ pub fn draw(edit sheet: Canvas, edit tale: Story, step: Int) {
 
   tale.advance_to(step)
   captions.draw_chapter(edit sheet, tale.step)
-  chart.draw_trails(edit sheet, tale.plain.crust)
-  chart.draw_shrubs(edit sheet, tale.grove.shrubs, tale.step, lens.whole)
-  if step == story.last_step { shore.draw(edit sheet, tale.plain.boats.seabed, lens.whole) }
-  chart.draw_boats(edit sheet, tale.sightings(), lens.whole)
+  sheet.mask(lens.opening)
+  if view.is_whole() {
+    chart.draw_trails(edit sheet, tale.plain.crust)
+  } else {
+    salt.draw_close(edit sheet, view)
+    trails.draw_close(edit sheet, tale.plain.crust, view)
+  }
+
+  chart.draw_shrubs(edit sheet, tale.grove.shrubs, tale.step, view)
+  if step == story.last_step { shore.draw(edit sheet, tale.plain.boats.seabed, view) }
+  chart.draw_boats(edit sheet, tale.sightings(), view)
 }

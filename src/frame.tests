@@ -1,5 +1,6 @@
 // These tests read the pixels of whole plates, and compare them with what happened in the story.
 import ./canvas { Color, color }
+import ./crust
 import ./field
 import ./fleet { Hull }
 import ./outline { Point, point }
@@ -134,7 +135,7 @@ test "a plate shows the story's trails, boats and shrubs where they are, and not
   var tale = Story(seed)
   for number in [1, 40, count - 1, count] {
     var sheet = copy standing
-    draw(edit sheet, edit tale, story.step_of_frame(number, count))
+    draw(edit sheet, edit tale, story.step_of_frame(number, count), lens.whole)
     expect tale.step == story.step_of_frame(number, count)
     check_trails(sheet, blank, tale, number == count)
     check_boats(sheet, tale)
@@ -146,4 +147,114 @@ test "a plate shows the story's trails, boats and shrubs where they are, and not
     blue = shore_cells.count(cell => is_blue(sheet.on_plain(cell)))
     expect if number == count { blue * 100 >= shore_cells.size * 99 } else { blue == 0 }
   }
+}
+
+fn Canvas.on_ground(self, at: Point, view: Lens) -> Color {
+  p = view.on_plate(at)
+  @pixel(p.x.to_int_clamped(), p.y.to_int_clamped())
+}
+
+fn is_in_view(at: Point, view: Lens, margin: F64) -> Bool {
+  offset = at - view.corner
+  margin <= offset.x < F64(field.width) / view.zoom - margin
+    and margin <= offset.y < F64(field.height) / view.zoom - margin
+}
+
+// A view whose top left corner cuts through something.
+fn cutting(at: Point, zoom: F64) -> Lens { Lens { corner: at - point(1, 3), zoom } }
+
+// Away from every mark, boat, shrub and shore, a close view has just the bare salt.
+fn check_close_salt(sheet: Canvas, tale: Story, view: Lens) {
+  var is_inked = tale.plain.crust.patches.map(patch => patch != crust.Patch {})
+  for hull in tale.plain.boats.hulls { cover(edit is_inked, hull.at.point(), with_shadow(hull)) }
+  for shrub in tale.grove.shrubs {
+    cover(edit is_inked, field.center(shrub.cell) - point(0, 4), 10.5)
+  }
+
+  if tale.step == story.last_step {
+    for cell in coast(tale.plain.boats.seabed.depths) { is_inked[cell] = true }
+  }
+
+  to_ink = field.distances(cell => is_inked[cell])
+  var bare = copy sheet, seen = 0
+  salt.draw_close(edit bare, view)
+  for y in lens.opening.top..lens.opening.bottom {
+    for x in lens.opening.left..lens.opening.right {
+      if tale.step < story.last_step { expect not is_blue(sheet.pixel(x, y)) }
+      if to_ink[field.cell_at(view.ground_at(x, y))] < 3.0 { continue }
+      expect sheet.pixel(x, y) == bare.pixel(x, y)
+      seen += 1
+    }
+  }
+
+  expect seen > field.area / 10
+}
+
+// Each boat, grown shrub and stretch of shore is where the view puts it.
+fn check_close_things(sheet: Canvas, tale: Story, view: Lens) {
+  boats = tale.sightings().filter(boat => is_in_view(boat.hull.at.point(), view, 15.0))
+  for boat in boats {
+    bow = boat.hull.at.point() + boat.heading * (F64(boat.hull.kind.reach) - 0.5 / view.zoom)
+    expect sheet.on_ground(bow, view).red < 120
+  }
+
+  shrubs = tale.grove.shrubs.filter(shrub => {
+    root = field.center(shrub.cell)
+    is_in_view(root, view, shrub_radius)
+      and tale.step - shrub.rooted_at >= 500
+      and tale.plain.boats.hulls.all(hull => (hull.at.point() - root).length() > 30.0)
+  })
+
+  for shrub in shrubs {
+    crown = cells_near(field.center(shrub.cell) - point(0, 4), 4.0)
+    expect crown.any(cell => is_green(sheet.on_ground(field.center(cell), view)))
+  }
+
+  expect boats.size + shrubs.size > 0
+  if tale.step < story.last_step { return }
+  shore_cells =
+    coast(tale.plain.boats.seabed.depths).filter(cell => is_in_view(field.center(cell), view, 2.0))
+  blue = shore_cells.count(cell => {
+    any dx in -8..=8, dy in -8..=8 {
+      is_blue(sheet.on_ground(field.center(cell) + point(F64(dx), F64(dy)) / 8.0, view))
+    }
+  })
+
+  expect blue > 0 and blue * 100 >= shore_cells.size * 99
+}
+
+// The mean difference in level between two plates, inside the border.
+fn difference(a: Canvas, b: Canvas) -> F64 {
+  var total = 0
+  for cell in 0..field.area {
+    total += (Int(a.on_plain(cell).green) - b.on_plain(cell).green).abs()
+  }
+
+  F64(total) / F64(field.area)
+}
+
+test "a close view shows the same story, and nothing spills over the border" {
+  set_time_limit(240s)
+  (blank, standing) = (plate.blank(), background(seed))
+  var tale = Story(seed)
+  tale.advance_to(story.last_step - 1)
+  by_boat = cutting(tale.plain.boats.hulls[0].at.point(), 8.0)
+  by_shore = cutting(field.center(coast(tale.plain.boats.seabed.depths)[0]), 3.0)
+  for (step, view) in [
+    (story.last_step - 1, by_boat),
+    (story.last_step - 1, by_shore),
+    (story.last_step, by_shore),
+  ] {
+    var sheet = copy standing
+    draw(edit sheet, edit tale, step, view)
+    check_surround(sheet, blank, step)
+    check_close_salt(sheet, tale, view)
+    check_close_things(sheet, tale, view)
+  }
+
+  // A view that's all but whole is all but the whole plate, so a glide ends without a jump.
+  var nearly = copy standing, whole = copy standing
+  draw(edit nearly, edit tale, story.last_step, Lens { corner: point(0, 0), zoom: 1.00001 })
+  draw(edit whole, edit tale, story.last_step, lens.whole)
+  expect difference(nearly, whole) < 0.5
 }

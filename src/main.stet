@@ -73,7 +73,7 @@ fn write_frames(reel: Film, seed: Int, folder: Path?) {
   background = frame.background(seed)
   reel.play(next => {
     var sheet = copy background
-    frame.draw(edit sheet, edit tale, next.step)
+    frame.draw(edit sheet, edit tale, next.step, next.view.lens())
     if folder is some(path) {
       io.save("{path}/{frame_name(next.number, count)}", sheet.ppm(), durable: false)
     } else {

@@ -1,5 +1,6 @@
 // These tests run the real main on a simulated machine.
 import server/scenarios { CommandResult, read_file, read_file_bytes, run_command, write_file }
+import ./lens
 
 fn with_tool(scene: fn()) {
   scenarios.run(main, autostart: false, files: [("old/plate-0003.ppm", ""), ("file", "")], scene)
@@ -59,7 +60,7 @@ test "every frame is saved as drawn, with its caption, and only the last has any
       expect ppm.starts_with(header) and ppm.size == header.size + 1920 * 1080 * 3
       expect foot(ppm) == foot(captioned)
       var sheet = copy background
-      frame.draw(edit sheet, edit tale, story.step_of_frame(number, 3))
+      frame.draw(edit sheet, edit tale, story.step_of_frame(number, 3), lens.whole)
       expect ppm == sheet.ppm()
       blue = count_blue(ppm[header.size..])
       expect if number == 3 { 4_000 < blue < 20_000 } else { blue == 0 }
@@ -156,5 +157,28 @@ test "a film won't mix its frames with those of a longer one" with scenarios {
   with_tool(() => {
     stderr = "herds: plate-0003.ppm is left from another run; remove it, or use another folder\n"
     expect run_shots("old", "2 1 1 whole\n") == CommandResult { exit_code: 1, stderr }
+  })
+}
+
+test "a view is centered on its point, and slid just into the plain" with scenarios {
+  with_tool(() => {
+    file = """
+      1 10 10 at 900 500 4
+      1 10 10 at 320 122 2
+      1 10 10 at 1599 961 8
+      1 20 30 at 900 500 3
+      1 30 30 at 900 500 8
+      1 30 30 at 400 900 1
+      """
+    stdout = """
+      1 10 687 740 395 320 210
+      2 10 687 320 122 640 420
+      3 10 687 1440 857 160 105
+      4 30 2212 687 360 427 280
+      5 30 2212 820 448 160 105
+      6 30 2212 320 122 1280 840
+
+      """
+    expect run_shots("- --list", file) == CommandResult { stdout }
   })
 }

@@ -34,8 +34,8 @@ fn is_on_coast(seabed: Seabed, cell: Int) -> Bool {
   field.neighbors(cell).any(next => (seabed.depths[next] > 0) != (seabed.depths[cell] > 0))
 }
 
-// The line is traced through each square of four cells' middles, and drawn with the same pen at
-// any zoom.
+// The line is traced through each square of four cells' middles, and is never drawn over two pixels
+// wide.
 fn draw_close(edit sheet: Canvas, seabed: Seabed, wetness: [F64], view: Lens) {
   // However much it's smoothed, each cell stays on its own side of the line.
   levels = List.filled_by(field.area, cell => {
@@ -67,7 +67,8 @@ fn draw_close(edit sheet: Canvas, seabed: Seabed, wetness: [F64], view: Lens) {
     }
   }
 
-  sheet.stroke(line, round_pen(blue, 2.0))
+  // It starts out with as much ink as the whole plate's line has.
+  sheet.stroke(line, round_pen(blue, 1.4 + 0.6 * view.detail(1.0, 2.0)))
 }
 
 test "the line runs between water and land, and nowhere else" {

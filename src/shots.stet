@@ -1,16 +1,25 @@
 // Reads a list of shots, which has a line of FRAMES FROM TO VIEW for each.
+import ./camera { Zoom }
+import ./field
+import ./plate
 import ./story { Year }
 
 pub type Length = Int where 1 <= it <= 100_000
 
-pub data Shot { frames: Length, from: Year, to: Year }
+pub type Aim =
+  | whole
+  | at(x: Int, y: Int, zoom: Zoom)  // The point is on the plain, in cells.
+
+pub data Shot { frames: Length, from: Year, to: Year, aim: Aim }
 
 pub table Fault | message: LogLine {
   wrong_words   | "expected FRAMES FROM TO VIEW"
   bad_length    | "FRAMES must be a whole number from 1 to 100000"
   bad_year      | "FROM and TO must be whole years from 1 to 60"
   runs_backward | "the years run backward"
-  bad_view      | "VIEW must be whole"
+  bad_view      | "VIEW must be whole, or at X Y ZOOM"
+  bad_point     | "X must be a whole number from 320 to 1599, and Y from 122 to 961"
+  bad_zoom      | "ZOOM must be a whole number from 1 to 8"
 }
 
 // Lines count from 1, and include the blank ones and the comments.
@@ -52,9 +61,27 @@ fn parse_shot(words: [Str], earliest: Year) -> Shot {
   from = number(words[1], 1, story.last_year) else fail Fault.bad_year
   to = number(words[2], 1, story.last_year) else fail Fault.bad_year
   if not (earliest <= from <= to) { fail Fault.runs_backward }
-  ["whole"] = words[3..] else fail Fault.bad_view
-  Shot { frames, from, to }
+  Shot { frames, from, to, aim: parse_aim(words[3..]) }
 }
+
+fn parse_aim(words: [Str]) -> Aim {
+  match words {
+    ["whole"] => :whole
+    ["at", x, y, zoom] => :at(
+      parse_cell(x, plate.plain_left, field.width),
+      parse_cell(y, plate.plain_top, field.height),
+      parse_zoom(zoom),
+    )
+    else => fail Fault.bad_view
+  }
+}
+
+// Turns a column or a row of the plate into one of the plain.
+fn parse_cell(word: Str, first: Int, count: Int) -> Int {
+  (number(word, first, first + count - 1) else fail Fault.bad_point) - first
+}
+
+fn parse_zoom(word: Str) -> Zoom { number(word, 1, 8) else fail Fault.bad_zoom }
 
 fn number(word: Str, least: Int, most: Int) -> Int? {
   value = try word.parse_digits(10)

@@ -20,6 +20,16 @@ test fault_in {
   "1 1 1 Whole"                    => :bad_view
   "1 1 1 whole 2"                  => :bad_view
   "1 1 1 whole # the start"        => :bad_view
+  "1 1 1 at 320 122 1"             => none
+  "1 1 1 at 1599 961 8"            => none
+  "1 1 1 at 319 500 2"             => :bad_point
+  "1 1 1 at 1600 500 2"            => :bad_point
+  "1 1 1 at 900 121 2"             => :bad_point
+  "1 1 1 at 900 962 2"             => :bad_point
+  "1 1 1 at 900 500 0"             => :bad_zoom
+  "1 1 1 at 900 500 9"             => :bad_zoom
+  "1 1 1 at 900 500 2.5"           => :bad_zoom
+  "1 1 1 at 900 500"               => :bad_view
 }
 
 test "years may be held or skipped, and the first bad line is named" {

@@ -36,6 +36,11 @@ cmp held/plate-0001.ppm three/plate-0001.ppm
 cmp held/plate-0002.ppm three/plate-0003.ppm
 cmp held/plate-0003.ppm three/plate-0003.ppm
 
+# Neither close shots nor the way to a whole view change what it shows.
+printf '1 1 30 at 520 780 8\n1 60 60 at 400 900 1\n' > close.txt
+"$PROGRAM" close --shots close.txt
+cmp close/plate-0002.ppm three/plate-0003.ppm
+
 # The shots may come through a pipe, and bad ones make no folder.
 test "$(cat held.txt | "$PROGRAM" - --shots /dev/stdin --list | wc -l)" -eq 3
 echo '1 2 1 whole' > bad.txt
