@@ -49,6 +49,25 @@ spec fn is_just_slid(start: Int, length: Int, center: Int, edge: Int) -> Bool {
     and (2 * start + length >= 2 * center or start + length == edge)
 }
 
+// The view whose every edge is k/n of the way from this one's to another's.
+pub fn View.toward(self, goal: View, k: Int, n: Int) -> View {
+  require @parts == goal.parts, 1 <= k <= n
+
+  claim result.parts == @parts * n
+  claim result.left == @left * n + (goal.left - @left) * k
+  claim result.top == @top * n + (goal.top - @top) * k
+  claim result.width == @width * n + (goal.width - @width) * k
+  claim result.height == @height * n + (goal.height - @height) * k
+
+  View {
+    left: @left * (n - k) + goal.left * k,
+    top: @top * (n - k) + goal.top * k,
+    width: @width * (n - k) + goal.width * k,
+    height: @height * (n - k) + goal.height * k,
+    parts: @parts * n,
+  }
+}
+
 pub fn View.lens(self) -> Lens {
   Lens {
     corner: point(F64(@left) / F64(@parts), F64(@top) / F64(@parts)),
@@ -74,3 +93,12 @@ test "any view at a zoom of 1 is the whole plain" (x: i32, y: i32) {
 }
 
 expect around(580 * grain, 378 * grain, 8).lens() == Lens { corner: point(500, 325.5), zoom: 8.0 }
+
+test "a glide ends on just the view that it was bound for" (x: u32, y: u32, from: Zoom, to: Zoom) {
+  (start, goal) = (around(900 * grain, 77 * grain, from), around(x % 6_000_000, y % 4_000_000, to))
+  frames = each(1, 7, 99_991, 100_000)
+  expect start.toward(goal, frames, frames).lens() == goal.lens()
+  if from != 1 and frames > 1 {
+    expect not start.toward(whole(), frames - 1, frames).lens().is_whole()
+  }
+}

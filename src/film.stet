@@ -24,12 +24,16 @@ pub fn Film.play<E>(self, show: fn(Frame) fails E) {
       show(Frame { number, step: story.step_of_frame(number, count), view: camera.whole() })
     }
     :cut(list) => {
-      var shown = 0
+      var shown = 0, last_view = camera.whole()
       for shot in list {
         for k in 1..=shot.frames {
-          show(Frame { number: shown + k, step: shot.step(k), view: view_of(shot.aim) })
+          goal = view_of(shot.aim)
+          view = if shot.glides { last_view.toward(goal, k, shot.frames) } else { goal }
+          show(Frame { number: shown + k, step: shot.step(k), view })
         }
 
+        // A glide has arrived by its last frame.
+        last_view = view_of(shot.aim)
         shown += shot.frames
       }
     }

@@ -25,8 +25,9 @@ data Options {
   seed: Int = 1960,     // which sea to imagine
   // how many frames tell the story (300 by default); 1 gives just the last plate
   frames: FrameCount?,
-  shots: cli.File?,  // cut a film from this file's shots, each a line of FRAMES FROM TO VIEW
-  list: Bool,        // draw nothing, and print each frame's number, year, step and view
+  // cut a film from this file's shots, each a line of FRAMES FROM TO VIEW [glide]
+  shots: cli.File?,
+  list: Bool,  // draw nothing, and print each frame's number, year, step and view
 } where frames is none or shots is none, "--shots takes the place of --frames, so give just one"
 
 Options is cli.Cli {

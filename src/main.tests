@@ -182,3 +182,20 @@ test "a view is centered on its point, and slid just into the plain" with scenar
     expect run_shots("- --list", file) == CommandResult { stdout }
   })
 }
+
+test "a glide starts from the last view, or from the whole plain" with scenarios {
+  with_tool(() => {
+    file = "2 1 2 at 520 780 4 glide\n1 59 59 at 1400 300 8\n4 59 60 whole glide\n"
+    stdout = """
+      1 1 38 340 399 800 525
+      2 2 77 360 675 320 210
+      3 59 4424 1320 248 160 105
+      4 59 4443 1070 216 440 289
+      5 59 4462 820 185 720 473
+      6 59 4481 570 153 1000 656
+      7 60 4500 320 122 1280 840
+
+      """
+    expect run_shots("- --list", file) == CommandResult { stdout }
+  })
+}

@@ -1,4 +1,4 @@
-// Reads a list of shots, which has a line of FRAMES FROM TO VIEW for each.
+// Reads a list of shots, which has a line of FRAMES FROM TO VIEW [glide] for each.
 import ./camera { Zoom }
 import ./field
 import ./plate
@@ -10,14 +10,14 @@ pub type Aim =
   | whole
   | at(x: Int, y: Int, zoom: Zoom)  // The point is on the plain, in cells.
 
-pub data Shot { frames: Length, from: Year, to: Year, aim: Aim }
+pub data Shot { frames: Length, from: Year, to: Year, aim: Aim, glides: Bool }
 
 pub table Fault | message: LogLine {
-  wrong_words   | "expected FRAMES FROM TO VIEW"
+  wrong_words   | "expected FRAMES FROM TO VIEW [glide]"
   bad_length    | "FRAMES must be a whole number from 1 to 100000"
   bad_year      | "FROM and TO must be whole years from 1 to 60"
   runs_backward | "the years run backward"
-  bad_view      | "VIEW must be whole, or at X Y ZOOM"
+  bad_view      | "VIEW must be whole or at X Y ZOOM, and only glide may follow it"
   bad_point     | "X must be a whole number from 320 to 1599, and Y from 122 to 961"
   bad_zoom      | "ZOOM must be a whole number from 1 to 8"
 }
@@ -61,7 +61,9 @@ fn parse_shot(words: [Str], earliest: Year) -> Shot {
   from = number(words[1], 1, story.last_year) else fail Fault.bad_year
   to = number(words[2], 1, story.last_year) else fail Fault.bad_year
   if not (earliest <= from <= to) { fail Fault.runs_backward }
-  Shot { frames, from, to, aim: parse_aim(words[3..]) }
+  glides = words[words.size - 1] == "glide"
+  aim = parse_aim(if glides { words[3..words.size - 1] } else { words[3..] })
+  Shot { frames, from, to, aim, glides }
 }
 
 fn parse_aim(words: [Str]) -> Aim {

@@ -30,6 +30,12 @@ test fault_in {
   "1 1 1 at 900 500 9"             => :bad_zoom
   "1 1 1 at 900 500 2.5"           => :bad_zoom
   "1 1 1 at 900 500"               => :bad_view
+  "1 1 1 whole glide"              => none
+  "1 1 1 at 900 500 2 glide"       => none
+  "1 1 1 glide"                    => :bad_view
+  "1 1 1 glide whole"              => :bad_view
+  "1 1 1 whole glide glide"        => :bad_view
+  "1 1 1 at 900 500 glide"         => :bad_view
 }
 
 test "years may be held or skipped, and the first bad line is named" {
