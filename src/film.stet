@@ -1,5 +1,6 @@
 // Chooses what each frame shows.
 import ./camera { View, grain }
+import ./scout { Paths, Scout }
 import ./shots { Aim, Shot }
 import ./story
 
@@ -8,12 +9,20 @@ pub data Frame { number: Int, step: Int, view: View }
 
 pub type Film =
   | plates(count: Int)  // The whole story, in this many frames.
-  | cut(shots: List<Shot>)
+  | cut(shots: List<Shot>, paths: Paths)
+
+// Reads a file of shots, for the sea of a seed.
+pub fn from_shots(file: Str, seed: Int) -> Film {
+  var watcher = Scout(seed)
+  list = shots.parse(file, kind => watcher.finds(kind))
+  last_year = list.last_where(shot => shot.aim is :follow(_, _))?.to else 1
+  :cut(list, watcher.watch(story.first_step_of(last_year)))
+}
 
 pub fn Film.frame_count(self) -> Int {
   match self {
     :plates(count) => count
-    :cut(list) => list.sum(shot => Int(shot.frames))
+    :cut(list, _) => list.sum(shot => Int(shot.frames))
   }
 }
 
@@ -23,27 +32,32 @@ pub fn Film.play<E>(self, show: fn(Frame) fails E) {
     :plates(count) => for number in 1..=count {
       show(Frame { number, step: story.step_of_frame(number, count), view: camera.whole() })
     }
-    :cut(list) => {
+    :cut(list, paths) => {
       var shown = 0, last_view = camera.whole()
       for shot in list {
         for k in 1..=shot.frames {
-          goal = view_of(shot.aim)
+          step = shot.step(k)
+          goal = view_of(shot.aim, step, paths)
           view = if shot.glides { last_view.toward(goal, k, shot.frames) } else { goal }
-          show(Frame { number: shown + k, step: shot.step(k), view })
+          show(Frame { number: shown + k, step, view })
         }
 
         // A glide has arrived by its last frame.
-        last_view = view_of(shot.aim)
+        last_view = view_of(shot.aim, shot.step(shot.frames), paths)
         shown += shot.frames
       }
     }
   }
 }
 
-fn view_of(aim: Aim) -> View {
+fn view_of(aim: Aim, step: Int, paths: Paths) -> View {
   match aim {
     :whole => camera.whole()
     :at(x, y, zoom) => camera.around(x * grain, y * grain, zoom)
+    :follow(kind, zoom) => {
+      (x, y) = paths.center(kind, step)
+      camera.around(x, y, zoom)
+    }
   }
 }
 

@@ -11,7 +11,7 @@ import ./story { Story }
 // Saving a frame is the only way that a file is changed, so nothing is ever deleted.
 claim never uses files except [files.read, io.make_folders, io.save]
 
-// There's one sea, which is the story's, and only the frame module's layers put ink on a plate.
+// A sea is only ever a story's, and only the frame module's layers put ink on a plate.
 claim never uses seabed.invent except [Story.new]
 claim never uses Canvas.blend except [frame.background, frame.draw]
 
@@ -93,7 +93,7 @@ fn chosen_film(options: Options) -> Film {
   claim never uses files except [files.read]
 
   file = options.shots else return :plates(options.frames else usual_frames)
-  :cut(shots.parse(io.reader(file.path()).read_all().utf8_lossy()))
+  film.from_shots(io.reader(file.path()).read_all().utf8_lossy(), options.seed)
 }
 
 fn run(options: Options) {

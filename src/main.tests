@@ -161,6 +161,7 @@ test "a film won't mix its frames with those of a longer one" with scenarios {
 }
 
 test "a view is centered on its point, and slid just into the plain" with scenarios {
+  set_time_limit(120s)
   with_tool(() => {
     file = """
       1 10 10 at 900 500 4
@@ -169,6 +170,7 @@ test "a view is centered on its point, and slid just into the plain" with scenar
       1 20 30 at 900 500 3
       1 30 30 at 900 500 8
       1 30 30 at 400 900 1
+      1 30 30 follow skiff 1
       """
     stdout = """
       1 10 687 740 395 320 210
@@ -177,6 +179,7 @@ test "a view is centered on its point, and slid just into the plain" with scenar
       4 30 2212 687 360 427 280
       5 30 2212 820 448 160 105
       6 30 2212 320 122 1280 840
+      7 30 2212 320 122 1280 840
 
       """
     expect run_shots("- --list", file) == CommandResult { stdout }
@@ -197,5 +200,50 @@ test "a glide starts from the last view, or from the whole plain" with scenarios
 
       """
     expect run_shots("- --list", file) == CommandResult { stdout }
+  })
+}
+
+test "a followed elder is in the middle of the view, in any film of that seed" with scenarios {
+  set_time_limit(120s)
+  var tale = Story(42)
+  tale.advance_to(153)
+  elder = tale.plain.boats.hulls[tale.elder_of(:stern_trawler) else panic("the sea has them")]
+  (x, y) = (elder.at.point().x + 320.0 - 80.0, elder.at.point().y + 122.0 - 52.5)
+  with_tool(() => {
+    short = run_shots("- --list --seed 42", "1 3 3 follow sturgeon 8\n").stdout
+    ["1", "3", "153", left, top, "160", "105"] = short.words().list() else panic("{short}")
+    expect left.to_float() is some(n) and (n - x).abs() < 2.0
+    expect top.to_float() is some(n) and (n - y).abs() < 2.0
+
+    file = "1 1 1 follow skiff 1\n2 1 3 follow sturgeon 8 glide\n1 3 9 follow mother 2\n"
+    long = run_shots("- --list --seed 42", file).stdout
+    expect long.lines()[0] == "1 1 0 320 122 1280 840"
+    expect long.lines()[2] == "3 3 153 {left} {top} 160 105"
+  })
+}
+
+test "a film's frames are saved as they're listed" with scenarios {
+  set_time_limit(120s)
+  with_tool(() => {
+    file = "2 1 2 follow seiner 6\n1 2 3 whole glide\n"
+    expect run_shots("out", file) == CommandResult {}
+    background = frame.background(1960)
+    var tale = Story(1960)
+    film.from_shots(file, 1960).play(next => {
+      var sheet = copy background
+      frame.draw(edit sheet, edit tale, next.step, next.view.lens())
+      expect read_file_bytes("out/plate-000{next.number}.ppm") == sheet.ppm()
+    })
+
+    expect tale.step == 153 and read_file_bytes("out/plate-0004.ppm") is none
+  })
+}
+
+test "a bad shot after one that follows is named" with scenarios {
+  set_time_limit(120s)
+  with_tool(() => {
+    stderr = "herds: line 2: X must be a whole number from 320 to 1599, and Y from 122 to 961\n"
+    expect run_shots("- --list", "2 1 2 follow mother 8\n2 2 3 at 1600 500 2\n")
+      == CommandResult { exit_code: 2, stderr }
   })
 }

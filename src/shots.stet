@@ -2,6 +2,7 @@
 import ./camera { Zoom }
 import ./field
 import ./plate
+import ./species { Kind }
 import ./story { Year }
 
 pub type Length = Int where 1 <= it <= 100_000
@@ -9,6 +10,7 @@ pub type Length = Int where 1 <= it <= 100_000
 pub type Aim =
   | whole
   | at(x: Int, y: Int, zoom: Zoom)  // The point is on the plain, in cells.
+  | follow(kind: Kind, zoom: Zoom)
 
 pub data Shot { frames: Length, from: Year, to: Year, aim: Aim, glides: Bool }
 
@@ -17,7 +19,9 @@ pub table Fault | message: LogLine {
   bad_length    | "FRAMES must be a whole number from 1 to 100000"
   bad_year      | "FROM and TO must be whole years from 1 to 60"
   runs_backward | "the years run backward"
-  bad_view      | "VIEW must be whole or at X Y ZOOM, and only glide may follow it"
+  bad_view      | "VIEW must be whole, at X Y ZOOM or follow KIND ZOOM, and only glide may come after it"
+  bad_kind      | "KIND must be skiff, launch, seiner, common, sturgeon or mother"
+  absent_kind   | "that kind doesn't live in this sea"
   bad_point     | "X must be a whole number from 320 to 1599, and Y from 122 to 961"
   bad_zoom      | "ZOOM must be a whole number from 1 to 8"
 }
@@ -28,7 +32,9 @@ pub data NoShots {}
 
 const blanks = ascii_set(" \t")
 
-pub fn parse(file: Str) -> List<Shot> {
+// `lives` says whether the sea has a kind. It's asked line by line, so that the first fault is
+// found.
+pub fn parse(file: Str, lives: fn(Kind) -> Bool) -> List<Shot> {
   claim if succeeds { result.size > 0 }
   claim if succeeds {
     every shot in result { shot.from <= shot.to }
@@ -44,6 +50,10 @@ pub fn parse(file: Str) -> List<Shot> {
     if words.is_empty() or words[0].starts_with("#") { continue }
     shot = parse_shot(words, shots.last()?.to else 1) catch fault {
       fail BadShot { line: index + 1, fault }
+    }
+
+    if shot.aim is :follow(kind, _) and not lives(kind) {
+      fail BadShot { line: index + 1, fault: :absent_kind }
     }
 
     shots.push(shot)
@@ -74,8 +84,19 @@ fn parse_aim(words: [Str]) -> Aim {
       parse_cell(y, plate.plain_top, field.height),
       parse_zoom(zoom),
     )
+    ["follow", kind, zoom] => :follow(kind_named(kind) else fail Fault.bad_kind, parse_zoom(zoom))
     else => fail Fault.bad_view
   }
+}
+
+table kind_named(word: Str) -> Kind? {
+  "skiff"    => :skiff
+  "launch"   => :launch
+  "seiner"   => :seiner
+  "common"   => :side_trawler
+  "sturgeon" => :stern_trawler
+  "mother"   => :mother_ship
+  else       => none
 }
 
 // Turns a column or a row of the plate into one of the plain.

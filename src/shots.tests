@@ -1,5 +1,5 @@
 fn fault_in(line: Str) -> Fault? {
-  _ = parse(line) catch BadShot(bad) { return bad.fault }
+  _ = parse(line, kind => kind != :mother_ship) catch BadShot(bad) { return bad.fault }
   none
 }
 
@@ -36,16 +36,33 @@ test fault_in {
   "1 1 1 glide whole"              => :bad_view
   "1 1 1 whole glide glide"        => :bad_view
   "1 1 1 at 900 500 glide"         => :bad_view
+  "1 1 1 follow skiff 8 glide"     => none
+  "1 1 1 follow skiff"             => :bad_view
+  "1 1 1 follow skiff 9"           => :bad_zoom
+  "1 1 1 follow side_trawler 2"    => :bad_kind
+  "1 1 1 follow mother 2"          => :absent_kind
 }
 
 test "years may be held or skipped, and the first bad line is named" {
-  expect parse("\u{feff}#a\r\n2 1 5 whole\r\n \t\r\n  # b\r\n3 5 5 whole\r\n4 9 60 whole")
-      .map(shot => (shot.frames, shot.from, shot.to))
-    == [(2, 1, 5), (3, 5, 5), (4, 9, 60)]
-  expect parse("# a\n2 1 20 whole\n\n2 19 30 whole\nnonsense\n") fails BadShot {
+  expect parse(
+    "\u{feff}#a\r\n2 1 5 whole\r\n \t\r\n  # b\r\n3 5 5 whole\r\n4 9 60 whole",
+    _ => true,
+  ).map(shot => (shot.frames, shot.from, shot.to)) == [(2, 1, 5), (3, 5, 5), (4, 9, 60)]
+  expect parse("# a\n2 1 20 whole\n\n2 19 30 whole\nnonsense\n", _ => true) fails BadShot {
     line: 4,
     fault: :runs_backward,
   }
 }
 
-expect parse(each("", "\n \n", "# 1 1 1 whole\n")) fails NoShots {}
+expect parse(each("", "\n \n", "# 1 1 1 whole\n"), _ => true) fails NoShots {}
+
+test "a kind that doesn't live in the sea is found before a later line's fault" {
+  expect parse("1 1 1 whole\n1 1 1 follow mother 1\nnonsense\n", _ => false) fails BadShot {
+    line: 2,
+    fault: :absent_kind,
+  }
+}
+
+expect ["skiff", "launch", "seiner", "common", "sturgeon", "mother"].filter_map(
+  word => kind_named(word)
+) == Kind.all

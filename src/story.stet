@@ -116,6 +116,19 @@ pub fn Story.sightings(self) -> List<Sighting> {
   })
 }
 
+// The hull of the elder that a film follows. It leads the kind's largest herd, and as no boat joins
+// or leaves a herd, it's the same at every step.
+pub fn Story.elder_of(self, kind: Kind) -> Int? {
+  var largest = 0, elder: Int? = none
+  for group in @herds {
+    if group.kind == kind and group.members.size > largest {
+      (largest, elder) = (group.members.size, group.members[0].boat.index)
+    }
+  }
+
+  elder
+}
+
 fn Story.heading_of(self, index: Int) -> Point {
   for group in @herds {
     if group.members.first_where(member => member.boat.index == index) is some(member) {

@@ -37,6 +37,20 @@ test "the story opens on unmarked salt, with every kind of boat, and soon all ha
   expect tale.plain.boats.hulls.all(hull => before.all(boat => boat.hull != hull))
 }
 
+test "a film follows the elder of a kind's largest herd, if the kind has any" {
+  set_time_limit(120s)
+  var tale = Story(1960)
+  elders = Kind.all.map(kind => tale.elder_of(kind))
+  tale.advance_to(300)
+  for kind in Kind.all {
+    herds = tale.herds.filter(group => group.kind == kind).sorted_by(group => -group.members.size)
+    expect tale.elder_of(kind) == herds[0].members[0].boat.index == elders[Int(kind)]
+  }
+
+  tale.herds.retain(group => group.kind != :mother_ship)
+  expect tale.elder_of(:mother_ship) is none
+}
+
 fn tread(edit is_trodden: [Bool], hull: fleet.Hull) {
   (at, reach) = (hull.at.point(), hull.kind.reach)
   (column, row) = (at.x.to_int_clamped(), at.y.to_int_clamped())

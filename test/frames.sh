@@ -37,7 +37,7 @@ cmp held/plate-0002.ppm three/plate-0003.ppm
 cmp held/plate-0003.ppm three/plate-0003.ppm
 
 # Neither close shots nor the way to a whole view change what it shows.
-printf '1 1 30 at 520 780 8\n1 60 60 at 400 900 1\n1 60 60 at 520 780 7\n2 60 60 whole glide\n' > close.txt
+printf '1 1 30 follow launch 8\n1 60 60 at 400 900 1\n1 60 60 at 520 780 7\n2 60 60 whole glide\n' > close.txt
 "$PROGRAM" close --shots close.txt
 cmp close/plate-0002.ppm three/plate-0003.ppm
 cmp close/plate-0005.ppm three/plate-0003.ppm
