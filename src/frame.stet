@@ -25,6 +25,10 @@ pub fn background(seed: Int) -> Canvas {
   sheet
 }
 
+spec fn is_masked() -> Bool {
+  last Canvas.mask(_, window) returned _ and window == lens.opening
+}
+
 // Runs the story on as far as a step, and draws a view of it over the background.
 pub fn draw(edit sheet: Canvas, edit tale: Story, step: Int, view: Lens) {
   require tale.step <= step <= story.last_step
@@ -51,6 +55,13 @@ pub fn draw(edit sheet: Canvas, edit tale: Story, step: Int, view: Lens) {
   }
 
   claim every shore.draw(_, sea, _) returned _ { identical(sea, tale.plain.boats.seabed) }
+
+  // Each is seen through the same lens, and what's drawn in strokes is cut off at the border.
+  claim before salt.draw_close(_, through) { identical(through, view) }
+  claim before trails.draw_close(_, _, through) { identical(through, view) }
+  claim before chart.draw_shrubs(_, _, _, through) { identical(through, view) and is_masked() }
+  claim before shore.draw(_, _, through) { identical(through, view) and is_masked() }
+  claim before chart.draw_boats(_, _, through) { identical(through, view) and is_masked() }
 
   // Nothing else puts ink on the plate, and of these only the shore is given the seabed.
   claim never uses seabed.invent

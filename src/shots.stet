@@ -126,3 +126,12 @@ pub fn Shot.step(self, k: Int) -> Int {
   (first, last) = (story.first_step_of(@from), story.first_step_of(@to))
   first + (last - first) * k / @frames
 }
+
+// What mustn't happen: a frame that shows an earlier step than one before it, in a shot or across a
+// cut.
+pub proof fn time_never_runs_backward(shot: Shot, k: Int, later: Shot, j: Int) {
+  require 1 <= k <= shot.frames, shot.from <= shot.to
+  require 1 <= j <= later.frames, later.from <= later.to
+  require shot.to <= later.from or (shot == later and k <= j)
+  claim shot.step(k) <= later.step(j)
+}
