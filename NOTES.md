@@ -26,8 +26,8 @@ None.
   deleted. Two runs at once in one folder aren't kept apart.
 - Without shots, time passes more slowly in the early frames, so that the herds can be seen setting
   out.
-- A shot's numbers are digits alone, with no sign. A `#` after a shot's words doesn't start a comment.
-- A file of shots may have CR LF line endings and a byte-order mark, and a comment may hold any bytes.
+- A shot's numbers are digits alone, with no sign. A `#` after a shot doesn't start a comment.
+- A file of shots may have CR LF line ends and a byte-order mark, and a comment may hold any bytes.
 - `--list` still needs a FOLDER or `-`, and doesn't look at it.
 - `follow` takes the elder of the kind's largest herd, or the first such herd if there's a tie. The
   view is centered on its path, smoothed over the steps just before and after, so it depends on the

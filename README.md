@@ -13,8 +13,71 @@ the last plate adds the true shore in blue. The seabed is imagined, from a seed.
     tmp/main - --seed 7 --frames 1200 | wc -c # another sea, as one stream for a video encoder
 
 Frames are 1920 by 1080. `--frames` only chooses how often the story is pictured, so a seed always
-ends on the same plate. The default seed is 1960. The exit code is 1 if the frames can't be written,
-and 2 for a wrong option.
+ends on the same plate. The default seed is 1960. The exit code is 1 if the shots can't be read or
+the frames can't be written, and 2 for a wrong option, a bad shot, or a file with no shots.
+
+**Stopping a run can mix two sequences.** A run replaces a folder's frames one at a time, so if it's
+stopped or fails partway, the folder has its first frames and the earlier run's last ones. Use a new
+folder to keep them apart.
+
+## Cutting a film
+
+This is film.txt, a film of the default sea that lasts a minute at 30 frames a second:
+
+    # The empty plain, and down to a herd of skiffs as it leaves its harbor.
+     60  1  1 whole
+     60  1  1 follow skiff 8 glide
+    306  1  5 follow skiff 8
+
+    # Out to the deeps, to graze with the mother ships.
+     76  5  6 follow mother 3 glide
+     76  6  7 follow mother 7 glide
+    229  7 10 follow mother 7
+
+    # The years pass, and the trails become contours.
+    120 10 14 whole glide
+    210 14 40 whole
+
+    # Back to the harbor, where saxaul is coming up in the first furrows.
+     90 40 43 at 570 790 6 glide
+    240 43 55 at 570 790 6
+
+    # Pull back to the whole sea, and rest on its shore.
+    153 55 60 whole glide
+    180 60 60 whole
+
+It takes about four minutes to draw on four cores. Send it straight to an encoder, or to a folder,
+where its 1,800 frames take 11 GB:
+
+    tmp/main - --shots film.txt |
+      ffmpeg -f image2pipe -c:v ppm -framerate 30 -i - -crf 16 -pix_fmt yuv420p tmp/herds.mp4
+    tmp/main tmp/film --shots film.txt
+
+`--shots FILE` takes the place of `--frames`. Each line is a shot, `FRAMES FROM TO VIEW [glide]`, in
+words separated by spaces or tabs. Blank lines, and those that start with `#`, are skipped.
+
+FRAMES is 1 to 100000. FROM and TO are years, 1 to 60, which may be skipped or held but never run
+backward. A year stands for the first of the story's steps, 0 to 4500, whose caption shows it, and
+frame k of N shows the step k/N of the way from FROM's to TO's, rounded down. Only step 4500, which
+is year 60, has the blue shore.
+
+| VIEW | What's seen |
+|-|-|
+| `whole` | the whole plain |
+| `at X Y ZOOM` | centered on that point of a whole plate, with X from 320 to 1599 and Y from 122 to 961 |
+| `follow KIND ZOOM` | centered on an elder of that kind: `skiff`, `launch`, `seiner`, `common`, `sturgeon` or `mother`. The kind must live in that sea |
+
+ZOOM is 1 to 8. The view is 1280/ZOOM by 840/ZOOM, slid just enough to lie within the plain. With
+`glide`, it moves evenly from the previous shot's last view, or from the whole plain if there's
+none.
+
+Boats move only from one step to the next, and a year is about 76 steps. So a close shot is
+smoothest with a whole number of steps to a frame, such as 76 or 38 frames to a year.
+
+`--list`, with or without shots, draws nothing and touches no folder. It prints each frame's number,
+year and step, and then its view's left, top, width and height on a whole plate, rounded:
+
+    tmp/main - --shots film.txt --list
 
 ## What's proved
 
@@ -52,15 +115,32 @@ That shrubs do come up, and that it's the very oldest furrows that get them, are
 
 **The plates.**
 
-- A frame draws the trails, the shrubs, the boats and the year once each, from the story as it then
-  stands. The boats are the story's hulls, each drawn once. The background calls for the margin, and
-  for the captions with the seed.
-- Nothing else blends ink into a plate, and of those layers only the shore is given the seabed.
-- The trails put ink only on pixels whose own salt has been marked.
-- The last frame draws the shore, and no other frame calls for it.
+- A frame draws the trails, the shrubs, the boats and the year once each, from the story at that
+  frame's step, and gives them all the same view. The boats are the story's hulls, each drawn once.
+  The background calls for the margin, and for the captions with the seed.
+- Nothing else blends ink into a plate but a close view's bare salt, and of those layers only the
+  shore is given the seabed.
+- In a whole view, the trails put ink only on pixels whose own salt has been marked. A close view
+  smooths them, and inks a pixel only if a look at the patches around it found a mark. That it looks
+  at the right patches is only tested.
+- A frame of step 4500 draws the shore, and no other frame calls for it.
 
 The proofs stop at what each layer is given. Where it puts a boat, a shrub or a letter, its colors,
-the order of the layers, and the bytes that are saved are only tested.
+the order of the layers, that nothing spills over the border, and the bytes that are saved are only
+tested.
+
+**Films.**
+
+- A file that's accepted has a shot, and its years never run backward.
+- A year stands for the first step that has it. A shot's frame shows the step that's given above,
+  which is never before an earlier frame's, and is 4500 only once the shot has got to year 60.
+- Every view lies within the plain, and has its shape. One that's aimed at a point has its zoom's
+  size, and is off center only as far as the plain's edge makes it. A glide's edges are exactly k/N
+  of the way, and a listed number is rounded to the nearest, halves up.
+- Nothing is written or listed until the shots have been accepted, and `--list` writes no frame.
+
+Which lines are accepted, how their words are read, and that each frame of a film gets the right
+shot's step and view are only tested.
 
 **The folder.** A file that's seen to be named `plate-N.ppm` is let through only if it's one of this
 run's frames. The program changes files only by making folders and saving, so it deletes none.
@@ -71,6 +151,14 @@ Recognizing those names, and that the run then stops before it saves anything, a
 - **The picture matches the story.** Four plates of the default seed are read pixel by pixel. Every
   furrow in view is rust, unmarked salt is untouched, each boat and each grown shrub is where it
   stands, the margin and the captions are there, and only the last plate has the shore in blue.
+- **A close view shows the same story.** Three are read pixel by pixel in the same way, and nothing
+  crosses the border. The salt and the trails show no blocks, the shore is two pixels wide, and each
+  hull is inside its berth at four zooms from 1 to 8.
+- **Shots choose only what is seen.** A step's whole view is the same plate, byte for byte, in a
+  plain sequence, when it's held, and after close shots or a glide.
+- All through the default seed's story, a view that follows is within 2 pixels of its elder on a
+  whole plate, and its speed changes by less than a pixel a step at a zoom of 8.
+- The six rusts are far apart to the eye, in the key and in a trail, and darker with depth.
 - Every frame says that the seabed is imagined, a saved frame is the one that was drawn, and a seed
   repeats exactly.
 - The blue line shows every shape of coast, down to an island of one pixel.
@@ -102,5 +190,7 @@ is over 200 pixels from it for more than 700 steps, as in seed 2030.
 | seabed, field | invents the sea, on a grid |
 | fleet, crust, saxaul | holds the rules for hulls, marks and shrubs |
 | species, pasture, boat, herd, story | gives the animals their habits, and runs them |
+| shots, film, camera, scout | reads the shots, and chooses each frame's step and view |
 | frame, plate, chart, shore, margin, profiles, captions | draws a plate; chart never sees the seabed |
+| lens, salt, trails, decks | magnifies a close view, and engraves its finer detail |
 | canvas, outline, lettering, glyphs | makes strokes, fills and letters |
