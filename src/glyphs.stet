@@ -68,6 +68,9 @@ pub table strokes(letter: Char) -> Str? {
   ','  => "1.7,0.9 ~2,-1 0.8,-2.4"
   ':'  => "1.6,0.2 1.6,0.8; 1.6,7.6 1.6,8.2"
   '-'  => "0.6,4.8 4.6,4.8"
+  '\'' => "1.7,14.2 ~2,12.3 0.8,10.9"
+  '('  => "4.2,14.6 ~1,11.2 ~1,-0.2 4.2,-3.6"
+  ')'  => "1,14.6 ~4.2,11.2 ~4.2,-0.2 1,-3.6"
   ' '  => "2.3,0"
   else => none
 }

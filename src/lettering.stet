@@ -45,10 +45,19 @@ expect set("II", plain).1 == 9.1
 expect set("II", Style { ..plain, size: 28.0, tracking: 3.0 }).1.is_near(21.2, 1e-9)
 expect set("", plain) == (Outline(), 0.0)
 
-test "every letter and digit stays within its line" {
+test "every letter, digit and mark stays within its line" {
   for code in 0..128 {
-    if not u8(code).is_letter() and not u8(code).is_digit() { continue }
+    if not (u8(code).is_letter() or u8(code).is_digit() or ".,:-'()".has(u8(code))) { continue }
     (line, width) = set("{Char(u8(code))}", plain)
     expect line.all(run => run.all(p => 0.0 <= p.x <= width + 1e-9 and -15.0 < p.y < 5.0))
   }
+}
+
+test "an apostrophe is a raised comma, and the parentheses mirror each other" {
+  (comma, apostrophe) = (set(",", plain).0[0], set("'", plain).0[0])
+  expect every i, p in comma { (p - point(0, 13.3) - apostrophe[i]).length() < 1e-9 }
+
+  ((opening, width), (closing, _)) = (set("(", plain), set(")", plain))
+  expect opening[0][0].x > width / 2.0
+  expect every i, p in opening[0] { (point(width - p.x, p.y) - closing[0][i]).length() < 1e-9 }
 }
