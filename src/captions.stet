@@ -1,11 +1,27 @@
 // The words above and below the plain.
 import ./canvas { Canvas }
+import ./field
 import ./lettering { Style, write }
 import ./outline { Point, point }
 import ./plate { faded_ink, ink }
 import ./story { last_step }
 
 const small = Style { color: faded_ink, size: 12.0, tracking: 0.3 }
+
+// A line of the user's own, for the foot of the plate. Only `read_credit` makes one.
+pub type Credit { text: Text }
+
+pub table BadCredit | message: LogLine {
+  bad_character     | "has a character other than A to Z, a to z, digits, spaces and . , : - ' ( )"
+  too_wide          | "would be wider than the plain, which is 1280 pixels"
+}
+
+pub fn read_credit(given: Str) -> Credit {
+  text = given.trim_chars(" ")
+  if not lettering.can_set(text) { fail BadCredit.bad_character }
+  if lettering.width_of(text, small) > F64(field.width) { fail BadCredit.too_wide }
+  Credit { text }
+}
 
 fn centered(y: F64) -> Point { point(F64(plate.width) / 2.0, y) }
 

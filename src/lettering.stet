@@ -29,6 +29,10 @@ fn advance(glyph: Outline) -> F64 {
   xs[0] + xs[xs.size - 1]
 }
 
+pub fn can_set(text: Str) -> Bool { text.chars.all(letter => glyphs.strokes(letter) is not none) }
+
+pub fn width_of(text: Str, style: Style) -> F64 { set(text, style).1 }
+
 // Writes a line, with the middle of its baseline at a point.
 pub fn write(edit sheet: Canvas, text: Str, middle: Point, style: Style) {
   (line, width) = set(text, style)

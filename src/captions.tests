@@ -1,0 +1,30 @@
+const allowed = "ABCDEFGHIJKLMNOPQRSTUVWXYZabcdefghijklmnopqrstuvwxyz0123456789 .,:-'()"
+
+expect read_credit("  Made  by me ").text == "Made  by me"
+expect read_credit("").text == "" and read_credit(" ".repeat(1000)).text == ""
+
+test "a credit may have letters, digits, spaces and seven marks, and nothing else" {
+  for code in 0..0x2100 {
+    letter = Char.of(u32(code)) else panic("the surrogates come later")
+    text = "a{letter}z"
+    if allowed.contains("{letter}") {
+      expect read_credit(text).text == text
+    } else {
+      expect read_credit(text) fails :bad_character
+    }
+  }
+}
+
+test "only spaces are dropped from a credit's ends" {
+  expect read_credit(each("\tMe", "Me\n", "Me \r", "\u{a0}Me")) fails :bad_character
+}
+
+// These lines are 1279.97 and 1280.01 pixels wide.
+test "a credit may be as wide as the plain, and no wider" {
+  widest = "W".repeat(64) + "H".repeat(9) + "I".repeat(22)
+  too_wide = "W".repeat(58) + "H".repeat(25) + "I"
+  expect read_credit(" {widest} ").text == widest
+  expect read_credit(too_wide) fails :too_wide
+  expect read_credit("W{" ".repeat(1000)}W") fails :too_wide
+  expect read_credit("{too_wide}!") fails :bad_character
+}
