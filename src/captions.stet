@@ -7,6 +7,8 @@ import ./plate { faded_ink, ink }
 import ./story { last_step }
 
 const small = Style { color: faded_ink, size: 12.0, tracking: 0.3 }
+const imagined = "This seabed is imagined"
+const clause_ends = ascii_set(".,:-()")
 
 // A line of the user's own, for the foot of the plate. Only `read_credit` makes one.
 pub type Credit { text: Text }
@@ -21,6 +23,11 @@ pub fn read_credit(given: Str) -> Credit {
   if not lettering.can_set(text) { fail BadCredit.bad_character }
   if lettering.width_of(text, small) > F64(field.width) { fail BadCredit.too_wide }
   Credit { text }
+}
+
+// The words have to stand by themselves, since a longer clause might deny them.
+fn Credit.says_imagined(self) -> Bool {
+  @text.split_in(clause_ends).any(clause => clause.trim().equals_no_case_ascii(imagined))
 }
 
 fn centered(y: F64) -> Point { point(F64(plate.width) / 2.0, y) }
@@ -43,13 +50,18 @@ fn chapter(step: Int) -> Str {
   }
 }
 
-// The words that are on every plate.
-pub fn draw_standing(edit sheet: Canvas, seed: Int) {
+// The words that are on every plate. A credit takes the place of the seabed's provenance.
+pub fn draw_standing(edit sheet: Canvas, seed: Int, credit: Credit? = none) {
   title = Style { color: ink, size: 30.0, tracking: 8.0 }
   write(edit sheet, "HERDS OF THE FORMER SEA", centered(62.0), title)
   subtitle = Style { color: faded_ink, size: 14.0, is_italic: true, tracking: 0.6 }
   write(edit sheet, "The trawlers of the salt plain, and their range", centered(93.0), subtitle)
-  write(edit sheet, provenance(seed), centered(1046.0), small)
+  write(edit sheet, credit?.text else provenance(seed), centered(1046.0), small)
+
+  // Every plate says that the seabed is imagined, at its head if not at its foot.
+  if credit is some(own) and not own.says_imagined() {
+    write(edit sheet, "{imagined}.", point(1510, 93), small)
+  }
 }
 
 pub fn draw_chapter(edit sheet: Canvas, step: Int) {

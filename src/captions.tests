@@ -28,3 +28,52 @@ test "a credit may be as wide as the plain, and no wider" {
   expect read_credit("W{" ".repeat(1000)}W") fails :too_wide
   expect read_credit("{too_wide}!") fails :bad_character
 }
+
+test "a credit says that the seabed is imagined only in a clause of those very words" {
+  for text in [provenance(-5), "THIS SEABED IS IMAGINED", "By Ada (this seabed is imagined)"] {
+    expect read_credit(text).says_imagined()
+  }
+
+  for text in [
+    "",
+    "Imagined by Ada",
+    "No seabed is imagined",
+    "Don't think this seabed is imagined",
+  ] {
+    expect not read_credit(text).says_imagined()
+  }
+}
+
+const paper = canvas.color(0xffffff)
+
+fn standing(credit: Credit?) -> Canvas {
+  var sheet = Canvas(plate.width, plate.height, paper)
+  draw_standing(edit sheet, 7, credit)
+  sheet
+}
+
+// What a plate has without a credit, less its small print.
+fn titles() -> Canvas {
+  var sheet = standing(none)
+  sheet.fill(outline.rectangle(point(0, 1030), point(1920, 1080)), paper)
+  sheet
+}
+
+test "a credit is set just as the line that it replaces" {
+  expect standing(read_credit(provenance(7))).ppm() == standing(none).ppm()
+}
+
+test "a plate says that the seabed is imagined at its head, unless its credit does" {
+  (text, has_note) = each(
+    ("", true),
+    ("Made by Ada", true),
+    ("This seabed is imagined. Made for the museum's open day (2027).", false),
+  )
+  var expected = titles()
+  write(edit expected, text, point(960, 1046), small)
+  if has_note {
+    write(edit expected, "This seabed is imagined.", point(1510, 93), small)
+  }
+
+  expect standing(read_credit(text)).ppm() == expected.ppm()
+}

@@ -1,6 +1,6 @@
 // Puts the layers of a frame together.
 import ./canvas { Canvas }
-import ./captions
+import ./captions { Credit }
 import ./chart
 import ./lens { Lens }
 import ./margin
@@ -12,16 +12,16 @@ import ./story { Story }
 import ./trails
 
 // All that's the same in every frame of a sequence.
-pub fn background(seed: Int) -> Canvas {
+pub fn background(seed: Int, credit: Credit? = none) -> Canvas {
   claim margin.draw called
-  claim captions.draw_standing(seed: seed) called
+  claim captions.draw_standing(seed: seed, credit: credit) called
 
   // It has no sea to draw from.
   claim never uses seabed.invent
 
   var sheet = plate.blank()
   margin.draw(edit sheet)
-  captions.draw_standing(edit sheet, seed)
+  captions.draw_standing(edit sheet, seed, credit)
   sheet
 }
 

@@ -258,3 +258,39 @@ test "a close view shows the same story, and nothing spills over the border" {
   draw(edit whole, edit tale, story.last_step, lens.whole)
   expect difference(nearly, whole) < 0.5
 }
+
+// The longest credit of one character.
+fn widest_credit(letter: Char) -> Credit {
+  var credit = captions.read_credit(""), text = ""
+  loop {
+    text.push_char(letter)
+    credit = captions.read_credit(text) catch :too_wide { return credit }
+  }
+}
+
+test "a credit and its note keep clear of the border and of all other lettering" {
+  set_time_limit(120s)
+  white = color(0xffffff)
+  var others = Canvas(plate.width, plate.height, white), credits = copy others
+  margin.draw(edit others)
+  for step in 0..=story.last_step by 75 { captions.draw_chapter(edit others, step) }
+
+  // The titles are drawn with any credit, so they're told apart as what every plate has.
+  var titles = copy credits
+  captions.draw_standing(edit titles, seed)
+  titles.fill(outline.rectangle(point(0, 1030), point(1920, 1080)), white)
+  for letter in "W(jQ'.".chars {
+    captions.draw_standing(edit credits, seed, widest_credit(letter))
+  }
+
+  border = outline.rectangle(point(309, 111), point(1611, 973))
+  others.fill(border, plate.ink)
+  for y in 0..plate.height {
+    for x in 0..plate.width {
+      if credits.pixel(x, y) == white or titles.pixel(x, y) != white { continue }
+      expect every dx in -5..=5, dy in -5..=5 {
+        others.pixel(x + dx, y + dy) == white and titles.pixel(x + dx, y + dy) == white
+      }
+    }
+  }
+}

@@ -2,6 +2,7 @@
 import cli
 import io
 import ./canvas { Canvas }
+import ./captions { BadCredit, Credit }
 import ./film { Film }
 import ./frame
 import ./seabed
@@ -27,11 +28,17 @@ data Options {
   frames: FrameCount?,
   // cut a film from this file's shots, each a line of FRAMES FROM TO VIEW [glide]
   shots: cli.File?,
+  // your own small print for the foot of each plate, as in --credit "Made by Ada, 2027."
+  credit: cli.AnyText?,
   list: Bool,  // draw nothing, and print each frame's number, year, step and view
 } where frames is none or shots is none, "--shots takes the place of --frames, so give just one"
 
 Options is cli.Cli {
-  out as "FOLDER", seed as "-s --seed N", frames as "-n --frames N", shots as "--shots FILE"
+  out as "FOLDER",
+  seed as "-s --seed N",
+  frames as "-n --frames N",
+  shots as "--shots FILE",
+  credit as "--credit TEXT"
 }
 
 type LeftoverFrame { name: Text }
@@ -66,12 +73,12 @@ fn prepare_folder(folder: Path, count: FrameCount) {
   }
 }
 
-fn write_frames(reel: Film, seed: Int, folder: Path?) {
+fn write_frames(reel: Film, seed: Int, credit: Credit?, folder: Path?) {
   count = reel.frame_count()
   if folder is some(path) { prepare_folder(path, count) }
 
   var tale = Story(seed)
-  background = frame.background(seed)
+  background = frame.background(seed, credit)
   reel.play(next => {
     var sheet = copy background
     frame.draw(edit sheet, edit tale, next.step, next.view.lens())
@@ -100,15 +107,16 @@ fn run(options: Options) {
   claim if options.list { write_frames never called }
 
   // Every shot has been accepted before anything is written or listed.
-  claim before write_frames(_, _, _) { chosen_film returned _ }
+  claim before write_frames(_, _, _, _) { chosen_film returned _ }
   claim before list_frames(_) { chosen_film returned _ }
   claim never uses files except [chosen_film, write_frames]
 
+  credit = options.credit.map(given => captions.read_credit(given.text()))
   reel = chosen_film(options)
   if options.list {
     list_frames(reel)
   } else {
-    write_frames(reel, options.seed, options.out.path())
+    write_frames(reel, options.seed, credit, options.out.path())
   }
 }
 
@@ -116,6 +124,7 @@ fn main() -> u8 {
   options = cli.read<Options>("herds") catch e { return cli.report(e) }
   run(options) catch e {
     return match e {
+      BadCredit(fault) => io.report(2, "herds: --credit {fault.message}")
       BadShot(bad) => io.report(2, "herds: line {bad.line}: {bad.fault.message}")
       NoShots(_) => io.report(2, "herds: the file has no shots")
       LeftoverFrame(old_frame) => io.report(

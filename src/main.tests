@@ -1,4 +1,5 @@
 // These tests run the real main on a simulated machine.
+import shlex
 import server/scenarios { CommandResult, read_file, read_file_bytes, run_command, write_file }
 import ./lens
 
@@ -245,5 +246,65 @@ test "a bad shot after one that follows is named" with scenarios {
     stderr = "herds: line 2: X must be a whole number from 320 to 1599, and Y from 122 to 961\n"
     expect run_shots("- --list", "2 1 2 follow mother 8\n2 2 3 at 1600 500 2\n")
       == CommandResult { exit_code: 2, stderr }
+  })
+}
+
+const open_day = "This seabed is imagined. Made for the museum's open day (2027)."
+
+fn credit_option(text: Str) -> Text { shlex.join(["--credit", text]) }
+
+test "a credit leaves the list as it is" with scenarios {
+  padding = " ".repeat(400)
+  option = credit_option(each(open_day, padding + open_day + padding, "", "-Ada-"))
+  with_tool(() => {
+    plates = "1 1 0 320 122 1280 840\n2 60 4500 320 122 1280 840\n"
+    expect run_command("- --frames 2 --list {option}") == CommandResult { stdout: plates }
+
+    stdout = "1 1 38 340 399 800 525\n2 2 77 360 675 320 210\n3 60 4500 320 122 1280 840\n"
+    expect run_shots("- --list {option}", "2 1 2 at 520 780 4 glide\n1 60 60 whole\n")
+      == CommandResult { stdout }
+  })
+}
+
+test "a bad credit is refused before anything is written or listed" with scenarios {
+  to = each("new", "new --frames 3", "new --shots film.txt", "-", "- --frames 2 --list")
+  odd = "has a character other than A to Z, a to z, digits, spaces and . , : - ' ( )"
+  wide = "would be wider than the plain, which is 1280 pixels"
+  with_tool(() => {
+    write_file("film.txt", "1 1 1 whole\n")
+    for (text, fault) in [
+      ("Musée du sel", odd),
+      ("First line\nSecond line", odd),
+      ("W".repeat(100), wide),
+    ] {
+      expect run_command("{to} {credit_option(text)}")
+        == CommandResult { exit_code: 2, stderr: "herds: --credit {fault}\n" }
+    }
+
+    expect read_file_bytes("new/plate-0001.ppm") is none
+  })
+}
+
+test "a credit is at the foot of every frame, and changes nothing above it" with scenarios {
+  set_time_limit(120s)
+  with_tool(() => {
+    file = "1 1 1 whole\n1 2 2 at 520 780 4\n"
+    expect run_shots("out {credit_option(open_day)}", file) == CommandResult {}
+    expect run_shots("usual", file) == CommandResult {}
+    credited = frame.background(1960, captions.read_credit(open_day)).ppm()
+    for name in ["plate-0001.ppm", "plate-0002.ppm"] {
+      ppm = read_file_bytes("out/{name}") else panic("{name} is missing")
+      usual = read_file_bytes("usual/{name}") else panic("the usual {name} is missing")
+      expect foot(ppm) == foot(credited) and foot(ppm) != foot(usual)
+      above = ppm.size - foot(ppm).size
+      expect ppm[..above] == usual[..above]
+    }
+  })
+}
+
+test "the help shows --credit, with an example" with scenarios {
+  with_tool(() => {
+    help = run_command("--help").stdout
+    expect help.contains("--credit TEXT") and help.contains("--credit \"Made by Ada, 2027.\"")
   })
 }

@@ -24,6 +24,24 @@ if cmp -s other/plate-0001.ppm three/plate-0003.ppm; then
   exit 1
 fi
 
+# A credit goes to a pipe as to a folder, and even an empty one leaves the plain's rows alone.
+"$PROGRAM" credited --frames 1 --credit ''
+"$PROGRAM" - --frames 1 --credit '   ' | cmp - credited/plate-0001.ppm
+plain_rows() { tail -c $(((1080 - 110) * 1920 * 3)) "$1" | head -c $((920 * 1920 * 3)) | cksum; }
+test "$(plain_rows credited/plate-0001.ppm)" = "$(plain_rows three/plate-0003.ppm)"
+test "$(cksum < credited/plate-0001.ppm)" != "$(cksum < three/plate-0003.ppm)"
+
+# A credit that isn't UTF-8, or is about as long as an argument can be, makes no folder.
+refuses_credit() {
+  code=0
+  "$PROGRAM" uncredited --credit "$1" 2> why.txt || code=$?
+  test $code -eq 2
+  grep -q -e "--credit $2" why.txt
+  test ! -e uncredited
+}
+refuses_credit "$(printf 'Mus\351e')" 'has a character'
+refuses_credit "$(head -c 130000 /dev/zero | tr '\0' g)" 'would be wider'
+
 # A list makes no folder.
 test "$("$PROGRAM" listed --list | wc -l)" -eq 300
 test ! -e listed
