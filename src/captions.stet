@@ -7,7 +7,6 @@ import ./plate { faded_ink, ink }
 import ./story { last_step }
 
 const small = Style { color: faded_ink, size: 12.0, tracking: 0.3 }
-const imagined = "This seabed is imagined"
 const clause_ends = ascii_set(".,:-()")
 
 // A line of the user's own, for the foot of the plate. Only `read_credit` makes one.
@@ -27,7 +26,8 @@ pub fn read_credit(given: Str) -> Credit {
 
 // The words have to stand by themselves, since a longer clause might deny them.
 fn Credit.says_imagined(self) -> Bool {
-  @text.split_in(clause_ends).any(clause => clause.trim().equals_no_case_ascii(imagined))
+  @text.split_in(clause_ends)
+    .any(clause => clause.trim().equals_no_case_ascii("this seabed is imagined"))
 }
 
 fn centered(y: F64) -> Point { point(F64(plate.width) / 2.0, y) }
@@ -52,6 +52,14 @@ fn chapter(step: Int) -> Str {
 
 // The words that are on every plate. A credit takes the place of the seabed's provenance.
 pub fn draw_standing(edit sheet: Canvas, seed: Int, credit: Credit? = none) {
+  claim if credit is some(own) { write(text: own.text) called }
+
+  // No credit leaves a plate without the word that its seabed is imagined.
+  claim if credit is none { write(text: provenance(seed)) called }
+  claim if credit is some(own) and not own.says_imagined() {
+    write(text: "This seabed is imagined.") called
+  }
+
   title = Style { color: ink, size: 30.0, tracking: 8.0 }
   write(edit sheet, "HERDS OF THE FORMER SEA", centered(62.0), title)
   subtitle = Style { color: faded_ink, size: 14.0, is_italic: true, tracking: 0.6 }
@@ -60,7 +68,7 @@ pub fn draw_standing(edit sheet: Canvas, seed: Int, credit: Credit? = none) {
 
   // Every plate says that the seabed is imagined, at its head if not at its foot.
   if credit is some(own) and not own.says_imagined() {
-    write(edit sheet, "{imagined}.", point(1510, 93), small)
+    write(edit sheet, "This seabed is imagined.", point(1510, 93), small)
   }
 }
 

@@ -111,7 +111,19 @@ fn run(options: Options) {
   claim before list_frames(_) { chosen_film returned _ }
   claim never uses files except [chosen_film, write_frames]
 
-  credit = options.credit.map(given => captions.read_credit(given.text()))
+  // So has a credit, if one was given.
+  claim before write_frames(_, _, _, _) {
+    options.credit is none or captions.read_credit returned _
+  }
+
+  claim before list_frames(_) { options.credit is none or captions.read_credit returned _ }
+
+  credit = if options.credit is some(given) {
+    some(captions.read_credit(given.text()))
+  } else {
+    none
+  }
+
   reel = chosen_film(options)
   if options.list {
     list_frames(reel)
