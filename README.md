@@ -14,7 +14,8 @@ the last plate adds the true shore in blue. The seabed is imagined, from a seed.
 
 Frames are 1920 by 1080. `--frames` only chooses how often the story is pictured, so a seed always
 ends on the same plate. The default seed is 1960. The exit code is 1 if the shots can't be read or
-the frames can't be written, and 2 for a wrong option, a bad shot, or a file with no shots.
+the frames can't be written, and 2 for a wrong option, a bad credit, a bad shot, or a file with no
+shots.
 
 **Stopping a run can mix two sequences.** A run replaces a folder's frames one at a time, so if it's
 stopped or fails partway, the folder has its first frames and the earlier run's last ones. Use a new
@@ -79,6 +80,22 @@ year and step, and then its view's left, top, width and height on a whole plate,
 
     tmp/main - --shots film.txt --list
 
+## Adding a credit
+
+`--credit TEXT` sets your own line as the small print at the foot of every frame, in place of the
+one about the seed and the Aral Sea. An empty TEXT leaves the foot blank.
+
+    tmp/main tmp/film --shots film.txt \
+      --credit "This seabed is imagined. Made for the museum's open day (2027)."
+
+TEXT may have A to Z in either case, digits, spaces and `. , : - ' ( )`. Spaces at its ends are
+dropped. It's refused, even with `--list`, if it has any other character, or if it would be wider
+than the plain's 1280 pixels, which hold about 170 characters of ordinary prose.
+
+**Every plate still says that the seabed is imagined.** If your credit has "This seabed is imagined"
+as a sentence or a clause, as this one does, only the foot changes. If not, that sentence is set in
+small print above the plain, on the right.
+
 ## What's proved
 
 These hold for every seed. Most are about calls that return: indexes and arithmetic that aren't
@@ -117,7 +134,7 @@ That shrubs do come up, and that it's the very oldest furrows that get them, are
 
 - A frame draws the trails, the shrubs, the boats and the year once each, from the story at that
   frame's step, and gives them all the same view. The boats are the story's hulls, each drawn once.
-  The background calls for the margin, and for the captions with the seed.
+  The background calls for the margin, and for the captions with the seed and any credit.
 - Nothing else blends ink into a plate but a close view's bare salt, and of those layers only the
   shore is given the seabed.
 - In a whole view, the trails put ink only on pixels whose own salt has been marked. A close view
@@ -142,6 +159,15 @@ tested.
 Which lines are accepted, how their words are read, and that each frame of a film gets the right
 shot's step and view are only tested.
 
+**Credits.**
+
+- If a credit is given, nothing is written or listed until it has been accepted.
+- The captions letter a credit's whole text, or else the seed's line. They add "This seabed is
+  imagined." for any credit that isn't found to say so.
+
+Which credits are accepted, finding those words in one, and that the credit you gave is the one
+that's drawn are only tested.
+
 **The folder.** A file that's seen to be named `plate-N.ppm` is let through only if it's one of this
 run's frames. The program changes files only by making folders and saving, so it deletes none.
 Recognizing those names, and that the run then stops before it saves anything, are only tested.
@@ -161,6 +187,8 @@ Recognizing those names, and that the run then stops before it saves anything, a
 - The six rusts are far apart to the eye, in the key and in a trail, and darker with depth.
 - Every frame says that the seabed is imagined, a saved frame is the one that was drawn, and a seed
   repeats exactly.
+- A credit is set just as the line that it replaces. It changes nothing inside the border, and the
+  widest ones keep clear of all other lettering.
 - The blue line shows every shape of coast, down to an island of one pixel.
 - The young follow their elders and make way for them, and a hungry herd moves on to fresh crust.
   Herds that meet in a neck get past each other, and a journey that a shoal blocks is given up.

@@ -54,7 +54,7 @@ fn chapter(step: Int) -> Str {
 pub fn draw_standing(edit sheet: Canvas, seed: Int, credit: Credit? = none) {
   claim if credit is some(own) { write(text: own.text) called }
 
-  // No credit leaves a plate without the word that its seabed is imagined.
+  // With any credit, or with none, the plate says that its seabed is imagined.
   claim if credit is none { write(text: provenance(seed)) called }
   claim if credit is some(own) and not own.says_imagined() {
     write(text: "This seabed is imagined.") called
