@@ -98,79 +98,81 @@ small print above the plain, on the right.
 
 ## What's proved
 
-These hold for every seed. Most are about calls that return: indexes and arithmetic that aren't
-proved safe are checked as the program runs, and would stop it.
+These hold for every seed. They don't rule out a crash: an index or a sum that isn't proved safe is
+checked as the program runs, and would stop it. That your seed, shots and credit reach the proved
+code unchanged is only tested.
 
-**Hulls.** Each has a berth, a circle that holds it however it turns, with one stride to spare.
+**Hulls.** A stride is the farthest that a boat can move at once, which is one pixel of a whole
+plate. A hull's berth is a circle that holds it however it turns, with a stride to spare.
 
 - No boat runs aground: the water was deeper than its keel at every point under it, even in the
-  middle of a step.
+  middle of a move.
 - No point of ground is ever under two hulls.
-- A step is refused only if it's longer than a stride, or would take the berth onto a shoal or
-  against another. Nothing else that the fleet can do carries a hull farther than a stride.
+- No move carries a hull farther than a stride. One within a stride is refused only if it would take
+  the berth onto a shoal or against another berth.
 
-The proofs stop at the berth. That a hull is drawn inside it is only tested.
+That a hull is drawn inside its berth is only tested.
 
 **The salt.**
 
-- The crust starts unmarked, and a story grazes it only by a boat's walking. A walk moves that one
-  boat, by a stride at most, and marks the salt only inside its berth.
-- Every mark is on ground where the kind whose color it has could have floated, in the seed's sea.
-- A furrow keeps its color, whatever passes over it.
+- The salt starts unmarked, and is grazed only when a boat moves. A move shifts no other boat, and
+  marks the salt only inside that boat's berth.
+- Every mark is on ground where the kind whose color it has could have floated.
+- A furrow, which is salt that has been well rusted, keeps its color whatever passes over it.
 
-That nothing but grazing changes the salt, that a boat goes just one stride in a step, and that
-grazing leaves any mark at all are only tested, at every step of the default seed.
+That nothing but grazing changes the salt, that a boat goes just one stride in a step of the story,
+and that grazing leaves any mark at all are only tested, at every step of the default seed.
 
 **Saxaul.**
 
-- The list of furrows has every furrow once, and nothing else, in the order they were cut. Each is
-  dated by the step that cut it.
-- A shrub stands in a furrow that has weathered for over 2,300 of the story's 4,500 steps, and no
-  shrub roots in an older furrow than one that rooted before it.
+- Every furrow is recorded once, in order, with the step that cut it.
+- A shrub stands in a furrow that has weathered for over 2,300 of the story's 4,500 steps.
+- Shrubs root in order of their furrows' age, the older first.
 
 That shrubs do come up, and that it's the very oldest furrows that get them, are only tested.
 
-**The plates.**
+**The plates.** A plate is drawn in layers. What's proved is which are drawn, and from what.
 
-- A frame draws the trails, the shrubs, the boats and the year once each, from the story at that
-  frame's step, and gives them all the same view. The boats are the story's hulls, each drawn once.
-  The background calls for the margin, and for the captions with the seed and any credit.
-- Nothing else blends ink into a plate but a close view's bare salt, and of those layers only the
-  shore is given the seabed.
+- The trails, the shrubs, the boats and the year are each drawn once, from the story at the frame's
+  step. Every boat is drawn once, and all the layers on the plain are given the same view.
+- The shore is drawn at step 4500, and at no other. It's the only layer that's given the seabed.
+- The only other layers are the background, with its margin and captions, and a close view's bare
+  salt.
 - In a whole view, the trails put ink only on pixels whose own salt has been marked. A close view
-  smooths them, and inks a pixel only if a look at the patches around it found a mark. That it looks
-  at the right patches is only tested.
-- A frame of step 4500 draws the shore, and no other frame calls for it.
+  smooths them, and inks a pixel only if a mark was found near it. Finding those is only tested.
 
-The proofs stop at what each layer is given. Where it puts a boat, a shrub or a letter, its colors,
-the order of the layers, that nothing spills over the border, and the bytes that are saved are only
-tested.
+Where a layer puts a boat, a shrub or a letter, its colors, the order of the layers, that nothing
+spills over the border, and the bytes that are saved are only tested.
 
 **Films.**
 
-- A file that's accepted has a shot, and its years never run backward.
-- A year stands for the first step that has it. A shot's frame shows the step that's given above,
-  which is never before an earlier frame's, and is 4500 only once the shot has got to year 60.
+- A list of shots that's accepted isn't empty, and its years never run backward.
+- A year stands for the first step that has it, and frame k of N for the step k/N of the way through
+  its shot. That's never before an earlier frame's step, and is 4500 only once the shot has got to
+  year 60.
 - Every view lies within the plain, and has its shape. One that's aimed at a point has its zoom's
-  size, and is off center only as far as the plain's edge makes it. A glide's edges are exactly k/N
-  of the way, and a listed number is rounded to the nearest, halves up.
-- Nothing is written or listed until the shots have been accepted, and `--list` writes no frame.
+  size, and is off center only as far as the plain's edge makes it.
+- A glide's edges are exactly k/N of the way, and `--list` rounds to the nearest, halves up.
+- `--list` writes no frame.
 
-Which lines are accepted, how their words are read, and that each frame of a film gets the right
-shot's step and view are only tested.
+Which lines are accepted, how their words are read, where `follow` aims, and that each frame is
+drawn and listed with the right shot's step and view are only tested.
 
-**Credits.**
+**Refusals.** Nothing is written or listed until the film has been chosen and any credit has been
+checked. That a bad shot or a bad credit is then refused is only tested.
 
-- If a credit is given, nothing is written or listed until it has been accepted.
-- The captions letter a credit's whole text, or else the seed's line. They add "This seabed is
-  imagined." for any credit that isn't found to say so.
+**Credits.** The captions include your credit, or the seed's line if there's none. With a credit,
+they add "This seabed is imagined." unless the credit is found to say so. Finding those words, and
+that a caption is lettered in full, never shrunk or cut short, are only tested.
 
-Which credits are accepted, finding those words in one, and that the credit you gave is the one
-that's drawn are only tested.
+**The folder.**
 
-**The folder.** A file that's seen to be named `plate-N.ppm` is let through only if it's one of this
-run's frames. The program changes files only by making folders and saving, so it deletes none.
-Recognizing those names, and that the run then stops before it saves anything, are only tested.
+- The program deletes no file. It only makes folders and saves, which replaces a file of that name.
+- A file that's recognized as a `plate-N.ppm` passes the folder's check only if this run has a frame
+  of that name.
+
+Recognizing those names, that a failed check stops the run before it saves anything, and that only
+frames are saved are only tested.
 
 ## What's only tested
 
