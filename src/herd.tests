@@ -1,13 +1,13 @@
 import math { tau }
 import random
-import /test/inspection { JamWatch }
+import /test/inspection { JamWatch, StayWatch }
 import ./crust { Crust }
 import ./fleet { Fleet }
 import ./outline { point }
 import ./seabed { Seabed }
 import ./test_seas {
-  bowl, distance_from_middle, hourglass_count, hourglasses, middle, middle_of_hourglass, round_sea,
-  two_pools,
+  bowl, distance_from_middle, hollows, hourglass_count, hourglasses, middle, middle_of_hollow,
+  middle_of_hourglass, round_sea, two_pools,
 }
 
 fn plain_of(sea: Seabed) -> Plain {
@@ -192,17 +192,18 @@ test "herds that meet in a neck of any width get past each other" {
   }
 
   // Shuffling about at the neck won't do, so each boat has to come to the far end of a pool too.
-  var jams = JamWatch(plain.boats.hulls, 0), got_away = Set<Int>()
+  var jams = JamWatch(plain.boats.hulls, 0), stays = StayWatch(), got_away = Set<Int>()
   for step in 1..=2000 {
     for edit herd in herds { herd.advance(edit plain, pasture) }
     jams.look(plain.boats.hulls, step)
+    if step % 10 == 0 { stays.look(plain.boats.hulls, step) }
     for index, hull in plain.boats.hulls {
       from_neck = hull.at.point().x.floor_mod(320.0) - 160.0
       if step > 700 and from_neck.abs() > 90.0 { got_away.add(index) }
     }
   }
 
-  expect jams.longest <= 700
+  expect jams.longest <= 700 and stays.longest <= 700
   expect got_away.size == plain.boats.hulls.size
 }
 
@@ -257,4 +258,54 @@ test "a herd of any kind and size is content on fresh crust, and hungry on its s
     for _ in 0..lap * 3 / 4 { herd.advance(edit plain, pasture) }
     expect herd.is_hungry()
   }
+}
+
+// Lets herds graze, and returns the most steps that any boat has stayed in one place.
+fn longest_stay(edit herds: [Herd], edit plain: Plain, pasture: Pasture, steps: Int) -> Int {
+  var stays = StayWatch()
+  for step in 0..=steps {
+    if step % 10 == 0 { stays.look(plain.boats.hulls, step) }
+    for edit herd in herds { herd.advance(edit plain, pasture) }
+  }
+
+  stays.longest
+}
+
+test "a herd of any kind and size moves on from a bay, however small it is and its mouth" {
+  set_time_limit(120s)
+  kind = each(Kind.all)
+
+  // The bays run from too small to turn in to a ring of two berths' widths. Their mouths run from
+  // just wide enough for one boat to wide enough for two.
+  berth = F64(fleet.berth(kind))
+  sea = hollows(
+    number => berth * (2.0 + 0.2 * F64(number / 4)) + 3.0,
+    number => berth * (2.0 + 0.65 * F64(number % 4)) + 5.0,
+  )
+
+  pasture = Pasture(sea, kind)
+  var plain = plain_of(sea), herds = List<Herd>()
+  for number in 0..hourglass_count {
+    home = middle_of_hollow(number) - point(berth * (1.0 + 0.2 * F64(number / 4)), 0)
+    size = 1 + (number + number / 4) % kind.herd_size
+    herds.push(gather_herd(edit plain, pasture, home, size) else panic("there's room"))
+  }
+
+  expect longest_stay(edit herds, edit plain, pasture, 1500) <= 700
+}
+
+test "a hollow with no way out has a herd only if there's room to roam in it" {
+  set_time_limit(120s)
+  kind = each(Kind.all)
+  berth = F64(fleet.berth(kind))
+  sea = hollows(number => berth * (2.0 + 0.08 * F64(number)) + 6.0, _ => 0.0)
+  pasture = Pasture(sea, kind)
+  var plain = plain_of(sea)
+  var herds = gather_herds(edit plain, pasture)
+  homes = herds.map(herd => herd.members[0].boat.place(plain))
+  for number in 16..hourglass_count {
+    expect homes.any(home => (home - middle_of_hollow(number)).length() < 3.0 * berth + 6.0)
+  }
+
+  expect longest_stay(edit herds, edit plain, pasture, 800) <= 700
 }

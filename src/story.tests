@@ -106,6 +106,17 @@ test "the inspection finds a jam that has since cleared, though the boat kept sh
   expect jams.longest == 700
 }
 
+test "the inspection finds a boat that circles a place, if it keeps within a berth's width of it" {
+  (radius, is_found) = each((2.0, true), (9.9, true), (10.5, false))
+  var stays = inspection.StayWatch()
+  for step in 0..=800 {
+    at = outline.point(100, 100) + outline.direction(F64(step) * 0.7 / radius) * radius
+    stays.look([fleet.Hull { kind: :skiff, at: fleet.spot_near(at) }], step)
+  }
+
+  expect if is_found { stays.longest == 800 } else { stays.longest < 50 }
+}
+
 // Whether at least `percent` of the items pass a test.
 fn mostly<T>(items: [T], percent: Int, passes: fn(T) -> Bool) -> Bool {
   items.size > 0 and items.count(item => passes(item)) * 100 >= items.size * percent

@@ -64,3 +64,20 @@ pub fn hourglasses(narrowest: F64, widening: F64) -> Seabed {
     }),
   }
 }
+
+// Separate seas, laid out as the hourglasses are. Each has a round hollow of a `radius` in the
+// west, and an oblong pool in the east. A channel joins them, unless its `width` is 0.
+pub fn hollows(radius: fn(Int) -> F64, width: fn(Int) -> F64) -> Seabed {
+  Seabed {
+    depths: List.filled_by(field.area, cell => {
+      number = cell / field.width / 140 * 4 + cell % field.width / 320
+      offset = field.center(cell) - middle_of_hollow(number)
+      past_shore = offset.x - radius(number)
+      is_channel = offset.x > 0.0 and past_shore < 10.0 and offset.y.abs() < width(number) / 2.0
+      is_pool = 4.0 < past_shore < 164.0 and offset.y.abs() < 60.0
+      if offset.length() < radius(number) or is_channel or is_pool { 1000 } else { 0 }
+    }),
+  }
+}
+
+pub fn middle_of_hollow(number: Int) -> Point { middle_of_hourglass(number) - point(85, 0) }

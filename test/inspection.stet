@@ -2,12 +2,15 @@
 // own depths, and asks nothing of the pastures or the herds.
 import /src/field
 import /src/fleet { Hull }
+import /src/outline { Point }
 import /src/species { Kind }
 import /src/story { Story }
 
 // Shares are in thousandths.
 pub data Findings {
-  longest_jam: Int,  // The most steps that any boat has spent within one berth's width of a place.
+  // The most steps that any boat has spent within a berth's width of where it was.
+  longest_jam: Int,
+  longest_stay: Int,  // The same, but of any one place, such as the middle of a ring that it walks.
   contours: List<Int>,  // For each kind, the share of its depth's contour that its furrows show.
   on_contour: Int,  // The least share of any kind's furrows that lie near its own contour.
   shore: Int,  // The share of the shore that's within 15 cells of a furrow.
@@ -18,6 +21,10 @@ pub data Findings {
 pub fn Findings.faults(self) -> List<Text> {
   var faults = List<Text>()
   if @longest_jam > 700 { faults.push("a boat was held up for {@longest_jam} steps") }
+  if @longest_stay > 700 {
+    faults.push("a boat stayed in one place for {@longest_stay} steps")
+  }
+
   if @contours.any(share => share < 900) { faults.push("contours are only {@contours}") }
   if @on_contour < 950 {
     faults.push("only {@on_contour} of a trail is on its contour")
@@ -33,10 +40,11 @@ const furrow_rust = 100
 
 // Runs a story on as far as a step.
 pub fn watch(edit tale: Story, last_step: Int) -> Findings {
-  var jams = JamWatch(tale.plain.boats.hulls, tale.step)
+  var jams = JamWatch(tale.plain.boats.hulls, tale.step), stays = StayWatch()
   while tale.step < last_step {
     tale.advance_to(min(tale.step + steps_between_looks, last_step))
     jams.look(tale.plain.boats.hulls, tale.step)
+    stays.look(tale.plain.boats.hulls, tale.step)
   }
 
   (sea, patches) = (tale.plain.boats.seabed, tale.plain.crust.patches)
@@ -60,6 +68,7 @@ pub fn watch(edit tale: Story, last_step: Int) -> Findings {
   landmarks = shore + sea.harbors.map(harbor => field.cell_at(harbor))
   Findings {
     longest_jam: jams.longest,
+    longest_stay: stays.longest,
     contours,
     on_contour,
     shore: share(shore, cell => to_furrow[cell] < 15.0),
@@ -83,6 +92,26 @@ pub fn JamWatch.look(edit self, hulls: [Hull], step: Int) {
     } else {
       @longest = max(@longest, step - since)
     }
+  }
+}
+
+// For each hull, its latest places and their steps, as far back as they all lie within two berths'
+// widths of one another. A boat that keeps within one width of any point is sure to be found so.
+pub type StayWatch { stays: List<List<(Point, Int)>> = [], pub readonly longest: Int = 0 }
+
+pub fn StayWatch.new() -> StayWatch { StayWatch {} }
+
+pub fn StayWatch.look(edit self, hulls: [Hull], step: Int) {
+  @stays.grow_to(hulls.size, [])
+  for i, hull in hulls {
+    (at, two_widths) = (hull.at.point(), F64(4 * fleet.berth(hull.kind)))
+    edit stay = @stays[i]
+    if stay.find_last_where(((place, _)) => (place - at).length() > two_widths) is some(far) {
+      stay.remove_range(0, far + 1)
+    }
+
+    stay.push((at, step))
+    @longest = max(@longest, step - stay[0].1)
   }
 }
 
