@@ -37,8 +37,13 @@ fn cover(edit is_covered: [Bool], at: Point, radius: F64) {
 // A boat's shadow falls a little outside its hull.
 fn with_shadow(hull: Hull) -> F64 { F64(hull.kind.reach) * 1.16 + 1.0 }
 
-fn is_rusty(pixel: Color) -> Bool {
-  Int(pixel.red) > Int(pixel.blue) + 20 and pixel.red > pixel.green
+// A furrow is over a third of the way to its kind's rust. A mother ship's is almost black, so on
+// salt that's hardly cropped it has little red.
+fn is_rusty(pixel: Color, kind: species.Kind) -> Bool {
+  redness = if kind is :mother_ship { 10 } else { 20 }
+  Int(pixel.red) > Int(pixel.blue) + redness
+    and pixel.red > pixel.green
+    and pixel.blue < color(0xffffff).mix(color(species.rust(kind)), 0.35).blue
 }
 
 fn is_nearly(a: Color, b: Color) -> Bool {
@@ -77,7 +82,7 @@ fn check_trails(sheet: Canvas, blank: Canvas, tale: Story, is_last: Bool) {
       expect sheet.on_plain(cell) == blank.on_plain(cell)
     }
 
-    if patch.rust >= 100 { expect is_rusty(sheet.on_plain(cell)) }
+    if patch.rust >= 100 { expect is_rusty(sheet.on_plain(cell), patch.kind) }
   }
 }
 
@@ -195,7 +200,11 @@ fn check_close_things(sheet: Canvas, tale: Story, view: Lens) {
   boats = tale.sightings().filter(boat => is_in_view(boat.hull.at.point(), view, 15.0))
   for boat in boats {
     bow = boat.hull.at.point() + boat.heading * (F64(boat.hull.kind.reach) - 0.5 / view.zoom)
-    expect sheet.on_ground(bow, view).red < 120
+
+    // The outline may be just a pixel wide, so it's on one of the four that surround the bow.
+    expect any dx in [-0.5, 0.5], dy in [-0.5, 0.5] {
+      sheet.on_ground(bow + point(dx, dy) / view.zoom, view).red < 120
+    }
   }
 
   shrubs = tale.grove.shrubs.filter(shrub => {
