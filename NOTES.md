@@ -12,7 +12,8 @@
 3. The chart comes from grazing alone, at any zoom: the salt is marked only where a boat has been.
    No harbor, island or depth is named or numbered on the plain. The margin is the chart's key.
 4. By the end, the trails are depth contours, and the whole sea can be read from them. That means
-   the limits in README.md, which a few seeds in a thousand may miss.
+   the limits in README.md. A few seeds in a thousand may just miss one, but in no sea may a boat
+   circle in one place for over 700 steps.
 5. Saxaul takes root only in old furrows, the oldest first.
 6. The true shore is shown on the last plate, which is step 4500 however long it's held. No frame
    of an earlier step shows it.
@@ -44,11 +45,15 @@
   view is centered on its path, smoothed over the steps just before and after, so it depends on the
   step alone, and stands still while a year is held.
 - The six rusts are easy to tell apart, and darker with depth.
+- A boat that has kept for 300 steps to ground no wider than two berths, or 48 pixels if that's more,
+  leaves it if there's a way, and doesn't graze as it goes. Others make way, and the first to tire
+  goes first. An elder may be back on its next lap, so a small bay can still get a ring.
 - Now and then a young boat is cut off by a crowd or a shoal, and follows the shore alone for a long
   while. It doesn't search for a way back.
 - The skiffs' trail runs a little inside the blue line, since the whole hull has to clear the ground.
-- A hollow that's too small to feed a herd of some kind gets no contour at that depth, and nor does
-  a creek that's too narrow for two of that kind to pass.
+- A hollow that's too small to feed a herd of some kind, or where its lane would be no wider than two
+  berths, gets no contour at that depth. Nor does a creek that's too narrow for two of that kind to
+  pass. In a wider hollow with no way out, a herd goes round for the whole story.
 - The young stand aside for their elder, and back away while it's held up.
 - In a deadlock, the boat that was launched later backs off. Great ships and elders come first.
 - A herd that's crossing to fresh crust leaves only a faint line, and doesn't recolor a furrow.

@@ -194,10 +194,12 @@ frames are saved are only tested.
 - The blue line shows every shape of coast, down to an island of one pixel.
 - The young follow their elders and make way for them, and a hungry herd moves on to fresh crust.
   Herds that meet in a neck get past each other, and a journey that a shoal blocks is given up.
+  Herds of every kind and size move on from small bays, and none starts in a hollow that would hold
+  it in one place.
 - **The whole sea appears, and the herds keep moving.** test/inspection.stet watches a story from
-  start to finish, and judges it by the seabed's own depths. The gate runs 14 seeds, and
+  start to finish, and judges it by the seabed's own depths. The gate runs 20 seeds, and
   `sh slow/many_seas.sh` runs seeds 1 to 300 in five to ten minutes. Each sea has to meet these
-  limits, and three of the 14 are held to closer ones.
+  limits, and three of the 20 are held to closer ones.
 
 | In each sea | Limit |
 |-|-|
@@ -219,7 +221,7 @@ is over 200 pixels from it for more than 700 steps, as in seed 2030.
 |-|-|
 | seabed, field | invents the sea, on a grid |
 | fleet, crust, saxaul | holds the rules for hulls, marks and shrubs |
-| species, pasture, boat, herd, story | gives the animals their habits, and runs them |
+| species, pasture, boat, haunt, herd, story | gives the animals their habits, and runs them |
 | shots, film, camera, scout | reads the shots, and chooses each frame's step and view |
 | frame, plate, chart, shore, margin, profiles, captions | draws a plate; chart never sees the seabed |
 | lens, salt, trails, decks | magnifies a close view, and engraves its finer detail |

@@ -3,13 +3,19 @@ import math { tau }
 import random
 import ./crust { Bite, Crust }
 import ./field
-import ./fleet { Fleet }
+import ./fleet { Fleet, Hull }
+import ./haunt { Departures }
 import ./outline { Point, direction }
 import ./pasture { Pasture }
 import ./species { Kind }
 
 // What all the boats share.
-pub data Plain { boats: Fleet, crust: Crust, rng: random.Rng }
+pub data Plain {
+  boats: Fleet,
+  crust: Crust,
+  rng: random.Rng,
+  departures: Departures = Departures(),
+}
 
 // What no amount of walking changes: the sea, the boats that there are, the furrows that have been
 // cut, and that the chart tells no lie.
@@ -151,7 +157,7 @@ fn Boat.open_course(self, plain: Plain, pasture: Pasture, wanted: Point, least: 
   for turn in 0..bearings {
     course = wanted.rotate(direction(tau * F64(turn) / F64(bearings)))
     probe = at + course * foresight
-    is_open = pasture.slack_at(probe) >= least_slack
+    is_open = is_ground_open(probe, least_slack, plain.boats, pasture)
       and neighbors.all(((place, room)) => (place - probe).length() >= room)
     if not is_open { continue }
     if turn == 0 { return wanted }
@@ -160,6 +166,12 @@ fn Boat.open_course(self, plain: Plain, pasture: Pasture, wanted: Point, least: 
   }
 
   best
+}
+
+// Where there's no slack to go by, a boat feels for the ground itself.
+fn is_ground_open(at: Point, least_slack: F64, boats: Fleet, pasture: Pasture) -> Bool {
+  (slack, hull) = (pasture.slack_at(at), Hull { kind: pasture.kind, at: fleet.spot_near(at) })
+  slack >= least_slack and (slack >= 0.0 or fleet.floats(boats.seabed, hull))
 }
 
 fn Boat.turn_toward(edit self, course: Point, most: F64) {

@@ -92,7 +92,7 @@ fn is_in_the_way(seabed: Seabed, hull: Hull, column: Int, row: Int) -> Bool {
   seabed.depth(column, row) <= hull.kind.draft and touches(hull, column, row)
 }
 
-fn floats(seabed: Seabed, hull: Hull) -> Bool {
+pub fn floats(seabed: Seabed, hull: Hull) -> Bool {
   claim result == is_afloat(seabed, hull)
 
   radius = berth(hull.kind)
@@ -128,7 +128,7 @@ fn floats(seabed: Seabed, hull: Hull) -> Bool {
   true
 }
 
-fn keeps_clear(hull: Hull, other: Hull) -> Bool {
+pub fn keeps_clear(hull: Hull, other: Hull) -> Bool {
   claim result == are_apart(hull, other)
 
   room = (berth(hull.kind) + berth(other.kind)) * unit

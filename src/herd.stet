@@ -2,13 +2,14 @@
 import ./boat { Boat, Plain, Wish, spacing }
 import ./crust { Bite }
 import ./field
-import ./fleet { Hull }
+import ./fleet { Fleet, Hull }
+import ./haunt { Departures, Haunt }
 import ./outline { Point }
 import ./pasture { Pasture, tightest_neck }
 import ./species { Kind }
 
 // `footstep` is the position in the herd's trail that this boat has come to.
-pub data Member { boat: Boat, footstep: Int, daring: F64 }
+pub data Member { boat: Boat, footstep: Int, daring: F64, haunt: Haunt = Haunt() }
 
 data Footstep { at: Point, is_grazing: Bool = true }
 
@@ -56,7 +57,7 @@ pub fn gather_herds(edit plain: Plain, pasture: Pasture) -> List<Herd> {
     // A small hollow feeds fewer boats, or none.
     grazing = territory.count(cell => pasture.is_grazing(cell))
     size = min(pasture.kind.herd_size, grazing / spacing(pasture.kind))
-    if size == 0 { continue }
+    if size == 0 or haunt.is_one_place(territory, pasture.kind) { continue }
     herds.push(gather_herd(edit plain, pasture, field.center(home), size) else continue)
     for cell in territory { is_taken[cell] = true }
   }
@@ -126,7 +127,13 @@ pub fn Herd.advance(edit self, edit plain: Plain, pasture: Pasture) {
   // A follower that has been passed drops back a place, so that none waits for a boat behind it.
   @members[1..].sort_by(member => -member.footstep)
   for rank in 0..@members.size {
-    wish = if rank == 0 { @lead(plain, pasture) } else { @follow(rank, plain, pasture) }
+    parting = @move_on(rank, plain.boats, edit plain.departures, pasture)
+    if rank == 0 {
+      @lay_trail(plain, is_grazing: parting is none and @route.is_empty())
+    }
+
+    wish = parting
+      else if rank == 0 { @lead(plain, pasture) } else { @follow(rank, plain, pasture) }
     edit member = @members[rank]
     member.boat.choose_lane(plain, pasture, member.daring)
     member.boat.walk(edit plain, pasture, wish)
@@ -197,14 +204,43 @@ fn bareness_around(cell: Int, plain: Plain, pasture: Pasture) -> F64 {
   F64(most)
 }
 
+fn Herd.lay_trail(edit self, plain: Plain, is_grazing: Bool) {
+  at = @members[0].boat.place(plain)
+  if (at - @trail[@trail.size - 1].at).length() >= 1.0 { @trail.push(Footstep { at, is_grazing }) }
+  @members[0].footstep = @trail.size - 1
+}
+
+// Leaving a place that it has tired of, or making way for a boat that has, comes before all of a
+// boat's other habits.
+fn Herd.move_on(
+  edit self,
+  rank: Int,
+  boats: Fleet,
+  edit departures: Departures,
+  pasture: Pasture,
+) -> Wish? {
+  elder_at = boats.hulls[@members[0].boat.index].at.point()
+  edit member = @members[rank]
+  index = member.boat.index
+
+  // An elder makes for a lane that won't lead it straight back, and the young make for the elder.
+  member.haunt.pass_time(index, boats, edit departures, (from, to) => {
+    if rank > 0 { return (to - elder_at).length() < (from - elder_at).length() }
+    pasture.slack_at(to) < 6.0 and pasture.alongshore(to).dot(to - from) > 0.0
+  })
+
+  toward = try departures.steer(index, boats)
+
+  // It drops whatever it was doing, which would only bring it back.
+  member.boat.shying = 0
+  member.footstep += nearest_footstep(@trail[member.footstep..], boats.hulls[index].at.point())
+  if rank == 0 { @route.clear() }
+  Wish { toward, haste: 1.25, bite: boat.nibble, least_slack: -F64.infinity() }
+}
+
 fn Herd.lead(edit self, plain: Plain, pasture: Pasture) -> Wish {
   elder = @members[0].boat
   at = elder.place(plain)
-  if (at - @trail[@trail.size - 1].at).length() >= 1.0 {
-    @trail.push(Footstep { at, is_grazing: @route.is_empty() })
-  }
-
-  @members[0].footstep = @trail.size - 1
 
   // The elder slows down for stragglers, but never stops, in case it's what is in their way.
   file_length = @members[0].footstep - @members[@members.size - 1].footstep

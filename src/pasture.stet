@@ -76,6 +76,11 @@ pub fn Pasture.grazing(self) -> List<Int> {
 
 // Searches outward from a place, as far as `range` cells of walking.
 pub fn Pasture.survey(self, from: Point, range: Int) -> Survey {
+  survey_where(from, range, cell => @slack[cell] >= least_slack)
+}
+
+// The same, over just the cells that pass a test, none of which may be at the plain's edge.
+pub fn survey_where(from: Point, range: Int, is_open: fn(Int) -> Bool) -> Survey {
   start = field.cell_at((from / F64(lattice)).map(n => n.round()) * F64(lattice))
   var cells: List<Int> = [start], previous: List<Int> = [0]
   var is_seen = List.filled(field.area, false), done = 0
@@ -85,7 +90,7 @@ pub fn Pasture.survey(self, from: Point, range: Int) -> Survey {
     for at in done..frontier {
       for offset in [1, field.width, -1, -field.width] {
         next = cells[at] + offset * lattice
-        if is_seen[next] or @slack[next] < least_slack { continue }
+        if is_seen[next] or not is_open(next) { continue }
         is_seen[next] = true
         cells.push(next)
         previous.push(at)

@@ -1,0 +1,149 @@
+// Keeps a boat from staying in one place, whatever holds it there: a bay that its lane runs round,
+// a crowd, or a tangle in its elder's trail. It asks only where the boat has been, and not why.
+import ./field
+import ./fleet { Fleet, Hull }
+import ./outline { Point, point }
+import ./pasture { survey_where }
+import ./species { Kind }
+
+// `places` are where one boat was at each look, as far back as they're all near it.
+pub type Haunt { steps: Int = 0, places: List<Point> = [] }
+
+// The boats that are leaving their haunts. The one that tired first has the right of way.
+pub type Departures { queue: List<Departure> = [] }
+
+// The hull at `index` is leaving the ground around `from`. The end of its way is first.
+data Departure { index: Int, from: Point, way: List<Point> = [] }
+
+const steps_between_looks = 20
+
+// A mother ship in a crowd may need as long again to get away, and no boat may stay for over 700.
+const patience = 300
+
+// How many more waypoints a boat will walk, to come out where it would like to.
+const longest_detour = 15
+
+// A boat that keeps to ground no wider than this is about a berth's width from its middle at most.
+fn width_of_a_place(kind: Kind) -> F64 { F64(4 * fleet.berth(kind) + 2) }
+
+// A small boat can walk a wider ring than that, and still seem to circle on the spot.
+fn width_of_a_haunt(kind: Kind) -> F64 { max(width_of_a_place(kind), 48.0) }
+
+// Whether a boat that had only these cells to walk on could never move on.
+pub fn is_one_place(cells: [Int], kind: Kind) -> Bool {
+  cells.all(a => {
+    cells.all(b => (field.center(a) - field.center(b)).length() <= width_of_a_place(kind))
+  })
+}
+
+pub fn Haunt.new() -> Haunt { Haunt {} }
+pub fn Departures.new() -> Departures { Departures {} }
+
+// Counts one step for the boat whose hull is at `index`, and has it leave if it has stayed too
+// long. `is_onward` says whether it would like to get from one place to another.
+pub fn Haunt.pass_time(
+  edit self,
+  index: Int,
+  boats: Fleet,
+  edit departures: Departures,
+  is_onward: fn(Point, Point) -> Bool,
+) {
+  @steps += 1
+  if @steps % steps_between_looks != 1 { return }
+
+  (at, width) = (boats.hulls[index].at.point(), width_of_a_haunt(boats.hulls[index].kind))
+  if @places.find_last_where(place => (place - at).length() > width) is some(far) {
+    @places.remove_range(0, far + 1)
+  }
+
+  is_tired = @places.size * steps_between_looks >= patience
+  if is_tired and not departures.queue.any(departure => departure.index == index) {
+    departures.queue.push(Departure { index, from: middle_of(@places) })
+  }
+
+  @places.push(at)
+  if edit departures.queue.first_where(departure => departure.index == index) is some(own) {
+    own.find_way(boats, is_onward)
+  }
+}
+
+fn middle_of(places: [Point]) -> Point {
+  var total = point(0, 0)
+  for place in places { total += place }
+  total / F64(places.size)
+}
+
+// It keeps to its way while that's free. Otherwise it goes around the other boats, or if it's boxed
+// in, through where they are. In a hollow with no way out, the way stays empty.
+fn Departure.find_way(edit self, boats: Fleet, is_onward: fn(Point, Point) -> Bool) {
+  if not @way.is_empty() and @way.all(place => @has_room(place, boats)) { return }
+
+  @way = @best_way(boats, is_onward, place => @floats(place, boats) and @has_room(place, boats))
+  if @way.is_empty() {
+    @way = @best_way(boats, is_onward, place => @floats(place, boats))
+  }
+}
+
+fn Departure.hull_at(self, place: Point, boats: Fleet) -> Hull {
+  Hull { kind: boats.hulls[@index].kind, at: fleet.spot_near(place) }
+}
+
+fn Departure.floats(self, place: Point, boats: Fleet) -> Bool {
+  fleet.floats(boats.seabed, @hull_at(place, boats))
+}
+
+fn Departure.has_room(self, place: Point, boats: Fleet) -> Bool {
+  hull = @hull_at(place, boats)
+  for i, other in boats.hulls {
+    if i != @index and not fleet.keeps_clear(hull, other) { return false }
+  }
+
+  true
+}
+
+// A short way over open ground that ends clear of the haunt, or an empty one if there's none.
+fn Departure.best_way(
+  self,
+  boats: Fleet,
+  is_onward: fn(Point, Point) -> Bool,
+  is_open: fn(Point) -> Bool,
+) -> List<Point> {
+  hull = boats.hulls[@index]
+  far = width_of_a_haunt(hull.kind) + 3.0
+  survey = survey_where(hull.at.point(), field.width, cell => {
+    (field.center(cell) - @from).length() < far + 4.0 and is_open(field.center(cell))
+  })
+
+  var ways = List<List<Point>>()
+  for i, cell in survey.cells {
+    if (field.center(cell) - @from).length() >= far { ways.push(survey.way_back(i)) }
+  }
+
+  ways.min_by(way => way.size + if is_onward(@from, way[0]) { 0 } else { longest_detour }) else []
+}
+
+// The direction for a boat that's leaving, or is in the way of one that has the right of way.
+pub fn Departures.steer(edit self, index: Int, boats: Fleet) -> Point? {
+  hull = boats.hulls[index]
+  at = hull.at.point()
+  if edit @queue.first_where(departure => departure.index == index) is some(own) {
+    while own.way.last() is some(next) and (next - at).length() <= 5.0 { _ = own.way.pop() }
+  }
+
+  @queue.retain(departure => not departure.way.is_empty())
+  for departure in @queue {
+    if departure.index == index {
+      return (departure.way[departure.way.size - 1] - at).normalize_or_zero()
+    }
+
+    // It moves both aside and ahead of the other, since in a neck there's no room at the side.
+    other = boats.hulls[departure.index]
+    nearest = departure.way.min_by(place => (place - at).length()) else panic("it has a way")
+    if (nearest - at).length() < F64(fleet.berth(hull.kind) + fleet.berth(other.kind) + 2) {
+      (aside, ahead) = (at - nearest, at - other.at.point())
+      return (aside.normalize_or_zero() + ahead.normalize_or_zero()).normalize_or_zero()
+    }
+  }
+
+  none
+}
