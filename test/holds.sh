@@ -1,0 +1,17 @@
+#!/bin/sh
+# Runs the built program, $PROGRAM, on films that repeat their frames.
+set -e
+
+# The whole seconds that a command spends computing, which leaves out writing and waiting.
+seconds() {
+  ("$@" > /dev/null; times) | tail -n 1 | awk -F '[m.]' '{ print $1 * 60 + $2 }'
+}
+
+# A hold takes about as much work as its one picture, however many shots it's cut into.
+echo '1 60 60 at 570 790 6' > once.txt
+printf '200 60 60 at 570 790 6\n200 60 60 at 570 790 6 glide\n' > held.txt
+yes '1 60 60 at 570 790 6' | head -n 200 >> held.txt
+once=$(seconds "$PROGRAM" - --shots once.txt)
+held=$(seconds "$PROGRAM" - --shots held.txt)
+echo "one frame took $once s, and 600 took $held s"
+test "$held" -le $((2 * once + 5))
