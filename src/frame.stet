@@ -89,3 +89,38 @@ pub fn draw(edit sheet: Canvas, edit tale: Story, step: Int, view: Lens) {
   if step == story.last_step { shore.draw(edit sheet, tale.plain.boats.seabed, view) }
   chart.draw_boats(edit sheet, tale.sightings(), view)
 }
+
+// Holds a film's latest picture. Its `subject` is the step and the view that it shows.
+pub type Easel {
+  tale: Story,
+  background: Canvas,
+  subject: (Int, Lens)? = none,
+  pub readonly ppm: List<u8> = [],
+}
+
+pub fn Easel.new(take tale: Story, take background: Canvas) -> Easel {
+  claim result.subject is none
+
+  Easel { tale, background }
+}
+
+pub fn Easel.show(edit self, step: Int, view: Lens) {
+  // A picture is kept just when it's the one that's wanted, and then nothing is drawn.
+  spec is_held = old @subject == (step, view)
+  claim if is_held { draw never called and identical(self, old self) }
+  claim if not is_held {
+    draw.calls.size == 1
+      and (last Canvas.ppm returned bytes and @ppm == bytes)
+      and identical(@subject, some((step, view)))
+  }
+
+  claim before draw(sheet, _, drawn, through) {
+    identical(sheet, old @background) and drawn == step and identical(through, view)
+  }
+
+  claim identical(@background, old @background)
+
+  var sheet = copy @background
+  draw(edit sheet, edit @tale, step, view)
+  (@subject, @ppm) = ((step, view), sheet.ppm())
+}

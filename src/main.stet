@@ -4,7 +4,7 @@ import io
 import ./canvas { Canvas }
 import ./captions { BadCredit, Credit }
 import ./film { Film }
-import ./frame
+import ./frame { Easel }
 import ./seabed
 import ./shots { BadShot, NoShots }
 import ./story { Story }
@@ -77,15 +77,13 @@ fn write_frames(reel: Film, seed: Int, credit: Credit?, folder: Path?) {
   count = reel.frame_count()
   if folder is some(path) { prepare_folder(path, count) }
 
-  var tale = Story(seed)
-  background = frame.background(seed, credit)
+  var easel = Easel(Story(seed), frame.background(seed, credit))
   reel.play(next => {
-    var sheet = copy background
-    frame.draw(edit sheet, edit tale, next.step, next.view.lens())
+    easel.show(next.step, next.view.lens())
     if folder is some(path) {
-      io.save("{path}/{frame_name(next.number, count)}", sheet.ppm(), durable: false)
+      io.save("{path}/{frame_name(next.number, count)}", easel.ppm, durable: false)
     } else {
-      io.write_stdout(sheet.ppm())
+      io.write_stdout(easel.ppm)
     }
   })
 }

@@ -240,6 +240,52 @@ test "a film's frames are saved as they're listed" with scenarios {
   })
 }
 
+test "a frame is the same whether it's drawn alone, held, or reached by other shots"
+    with scenarios {
+  set_time_limit(240s)
+
+  // Each frame has the last one's step, its view, both or neither. The last comes back to a view.
+  file = """
+    2 1 1 whole
+    1 1 1 at 400 900 1
+    1 1 2 whole
+    1 2 2 at 520 780 4
+    2 2 2 at 520 780 4 glide
+    1 2 2 at 521 780 4
+    1 2 2 whole
+    """
+  background = frame.background(1960)
+  var tale = Story(1960)
+  with_tool(() => {
+    expect run_shots("out", file) == CommandResult {}
+    film.from_shots(file, 1960).play(next => {
+      var sheet = copy background
+      frame.draw(edit sheet, edit tale, next.step, next.view.lens())
+      expect read_file_bytes("out/plate-000{next.number}.ppm") == sheet.ppm()
+    })
+  })
+}
+
+test "repeats are listed like any other frames" with scenarios {
+  with_tool(() => {
+    file = "2 59 59 at 570 790 6\n2 59 60 at 570 790 6\n2 60 60 at 570 790 6\n2 60 60 whole glide\n2 60 60 whole\n"
+    stdout = """
+      1 59 4424 463 720 213 140
+      2 59 4424 463 720 213 140
+      3 59 4462 463 720 213 140
+      4 60 4500 463 720 213 140
+      5 60 4500 463 720 213 140
+      6 60 4500 463 720 213 140
+      7 60 4500 392 421 747 490
+      8 60 4500 320 122 1280 840
+      9 60 4500 320 122 1280 840
+      10 60 4500 320 122 1280 840
+
+      """
+    expect run_shots("- --list", file) == CommandResult { stdout }
+  })
+}
+
 test "a bad shot after one that follows is named" with scenarios {
   set_time_limit(120s)
   with_tool(() => {
