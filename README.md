@@ -75,6 +75,9 @@ none.
 Boats move only from one step to the next, and a year is about 76 steps. So a close shot is
 smoothest with a whole number of steps to a frame, such as 76 or 38 frames to a year.
 
+A frame with the same step and view as the one before isn't drawn again, so a hold costs only the
+writing. Each frame is still a file of its own.
+
 `--list`, with or without shots, draws nothing and touches no folder. It prints each frame's number,
 year and step, and then its view's left, top, width and height on a whole plate, rounded:
 
@@ -153,6 +156,8 @@ spills over the border, and the bytes that are saved are only tested.
 - Every view lies within the plain, and has its shape. One that's aimed at a point has its zoom's
   size, and is off center only as far as the plain's edge makes it.
 - A glide's edges are exactly k/N of the way, and `--list` rounds to the nearest, halves up.
+- A picture is drawn anew, on a clean background, unless it has the last one's step and view. If it
+  has, nothing is drawn, and the last one's bytes are kept.
 - `--list` writes no frame.
 
 Which lines are accepted, how their words are read, where `follow` aims, and that each frame is
@@ -183,7 +188,8 @@ frames are saved are only tested.
   crosses the border. The salt and the trails show no blocks, the shore is two pixels wide, and each
   hull is inside its berth at four zooms from 1 to 8.
 - **Shots choose only what is seen.** A step's whole view is the same plate, byte for byte, in a
-  plain sequence, when it's held, and after close shots or a glide.
+  plain sequence, when it's held, and after close shots or a glide. So is a held close view, and
+  600 frames of it take little more computing than one.
 - All through the default seed's story, a view that follows is within 2 pixels of its elder on a
   whole plate, and its speed changes by less than a pixel a step at a zoom of 8.
 - The six rusts are far apart to the eye, in the key and in a trail, and darker with depth.

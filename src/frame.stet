@@ -120,6 +120,7 @@ pub fn Easel.show(edit self, step: Int, view: Lens) {
 
   claim identical(@background, old @background)
 
+  if @subject == (step, view) { return }
   var sheet = copy @background
   draw(edit sheet, edit @tale, step, view)
   (@subject, @ppm) = ((step, view), sheet.ppm())

@@ -15,3 +15,14 @@ once=$(seconds "$PROGRAM" - --shots once.txt)
 held=$(seconds "$PROGRAM" - --shots held.txt)
 echo "one frame took $once s, and 600 took $held s"
 test "$held" -le $((2 * once + 5))
+
+# Each held frame is a file of its own, with the bytes of that picture alone.
+echo '1 20 20 at 570 790 6' > once.txt
+printf '30 20 20 at 570 790 6\n30 20 20 at 570 790 6\n' > hold.txt
+"$PROGRAM" - --shots once.txt > alone.ppm
+"$PROGRAM" out --shots hold.txt
+test "$(ls -A out | wc -l)" -eq 60
+echo retouched >> out/plate-0030.ppm
+for name in out/*; do
+  test "$name" = out/plate-0030.ppm || cmp "$name" alone.ppm
+done
