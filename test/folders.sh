@@ -1,0 +1,70 @@
+#!/bin/sh
+# Runs copies of the built program, $PROGRAM, at the same time.
+set -e
+
+first=
+trap 'test -z "$first" || kill -KILL $first' EXIT
+
+# Starts a run, and stops it between its two frames, while it's working out the story.
+printf '1 1 1 whole\n1 60 60 whole\n' > slow.txt
+start_first() {
+  "$PROGRAM" "$1" --shots slow.txt --credit A &
+  first=$!
+  until test -e "$1/plate-0001.ppm"; do
+    kill -0 $first
+    sleep 0.02
+  done
+  kill -STOP $first
+}
+
+# Sends it a signal, and expects an exit code.
+end_first() {
+  kill "-$1" $first
+  code=0
+  wait $first || code=$?
+  first=
+  test $code -eq "$2"
+}
+
+contents() { ls -Ai --full-time "$1"; cat "$1"/* | cksum; }
+"$PROGRAM" - --shots slow.txt --credit A > a.ppm
+echo '2 1 1 whole' > quick.txt
+"$PROGRAM" - --shots quick.txt --credit B > b.ppm
+
+# A folder that's in use is refused by any name, and for that reason above all.
+start_first out
+ln -s out link
+before=$(contents out)
+for name in out ./out/ link "$PWD/out" out/../out; do
+  for film in '--shots quick.txt' '--frames 10000'; do
+    code=0
+    "$PROGRAM" "$name" $film --credit B 2> why.txt || code=$?
+    test $code -eq 1
+    grep -q 'in use' why.txt
+  done
+done
+test "$(contents out)" = "$before"
+
+# Nothing else is held up, and the first run carries on.
+test "$("$PROGRAM" out --shots quick.txt --list | wc -l)" -eq 2
+"$PROGRAM" - --shots quick.txt --credit B | cmp - b.ppm
+"$PROGRAM" other --shots quick.txt
+end_first CONT 0
+test "$(ls -A out | wc -l)" -eq 2
+cat out/* | cmp - a.ppm
+
+# The folder is free once its run has ended, even by being killed.
+"$PROGRAM" link --shots quick.txt --credit B
+cat out/* | cmp - b.ppm
+start_first killed
+end_first KILL 137
+"$PROGRAM" killed --shots quick.txt --credit B
+test "$(ls -A killed | wc -l)" -eq 2
+cat killed/* | cmp - b.ppm
+
+# A run whose folder is moved away fails, and keeps out of the one that takes its place.
+start_first moved
+mv moved away
+"$PROGRAM" moved --shots quick.txt --credit B
+end_first CONT 1
+cat moved/* | cmp - b.ppm
