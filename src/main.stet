@@ -66,25 +66,28 @@ fn is_leftover(name: Str, count: FrameCount) -> Bool {
   not (1 <= number <= count and name == frame_name(number, count))
 }
 
-fn prepare_folder(folder: Path, count: FrameCount) {
-  io.make_folders(folder)
-  for name in io.list_names(folder) {
+// The folder for one run's frames.
+type Album { path: Path, count: FrameCount }
+
+fn Album.open(path: Path, count: FrameCount) -> Album {
+  io.make_folders(path)
+  for name in io.list_names(path) {
     if is_leftover(name, count) { fail LeftoverFrame { name } }
   }
+
+  Album { path, count }
+}
+
+fn Album.save(self, number: Int, ppm: [u8]) {
+  io.save("{@path}/{frame_name(number, @count)}", ppm, durable: false)
 }
 
 fn write_frames(reel: Film, seed: Int, credit: Credit?, folder: Path?) {
-  count = reel.frame_count()
-  if folder is some(path) { prepare_folder(path, count) }
-
+  album = if folder is some(path) { some(Album.open(path, reel.frame_count())) } else { none }
   var easel = Easel(Story(seed), frame.background(seed, credit))
   reel.play(next => {
     easel.show(next.step, next.view.lens())
-    if folder is some(path) {
-      io.save("{path}/{frame_name(next.number, count)}", easel.ppm, durable: false)
-    } else {
-      io.write_stdout(easel.ppm)
-    }
+    if album is some(own) { own.save(next.number, easel.ppm) } else { io.write_stdout(easel.ppm) }
   })
 }
 
