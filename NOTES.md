@@ -26,11 +26,16 @@
     or listed.
 11. A credit changes nothing inside the border, and never runs into other lettering. It's never
     shrunk, wrapped or cut short, and a bad one is refused before anything is written or listed.
+12. One run at a time writes to a folder. When a run exits with 0, every frame that it leaves there
+    is its own.
 
 ## Other rules that a user would notice
 - A folder's frames of the same names are replaced. If it holds any `plate-N.ppm` that the run
   wouldn't replace, the run is refused, so that a finished run leaves just one sequence. Nothing is
-  deleted. Two runs at once in one folder aren't kept apart.
+  deleted.
+- A bad option, credit or shot is reported before a folder that's in use, and that before a leftover
+  frame.
+- A run whose folder is moved, removed or replaced stops with 1, and never writes to the new one.
 - Without shots, time passes more slowly in the early frames, so that the herds can be seen setting
   out.
 - A shot's numbers are digits alone, with no sign. A `#` after a shot doesn't start a comment.

@@ -13,9 +13,13 @@ the last plate adds the true shore in blue. The seabed is imagined, from a seed.
     tmp/main - --seed 7 --frames 1200 | wc -c # another sea, as one stream for a video encoder
 
 Frames are 1920 by 1080. `--frames` only chooses how often the story is pictured, so a seed always
-ends on the same plate. The default seed is 1960. The exit code is 1 if the shots can't be read or
-the frames can't be written, and 2 for a wrong option, a bad credit, a bad shot, or a file with no
-shots.
+ends on the same plate. The default seed is 1960. The exit code is 1 if the shots can't be read, the
+folder is in use or the frames can't be written, and 2 for a wrong option, a bad credit, a bad shot,
+or a file with no shots.
+
+**A folder takes one run at a time.** While one is writing to it, another is refused as `in use`, by
+whatever path it names the folder, and changes nothing. The folder is free as soon as the run ends,
+even if it's killed. On a network drive, only runs on the same machine may be kept out.
 
 **Stopping a run can mix two sequences.** A run replaces a folder's frames one at a time, so if it's
 stopped or fails partway, the folder has its first frames and the earlier run's last ones. Use a new
@@ -172,12 +176,15 @@ that a caption is lettered in full, never shrunk or cut short, are only tested.
 
 **The folder.**
 
-- The program deletes no file. It only makes folders and saves, which replaces a file of that name.
+- The program deletes no file. It only makes and locks folders, and saves, which replaces a file of
+  that name.
+- Nothing is saved until the run has locked a folder against other runs.
 - A file that's recognized as a `plate-N.ppm` passes the folder's check only if this run has a frame
   of that name.
 
 Recognizing those names, that a failed check stops the run before it saves anything, and that only
-frames are saved are only tested.
+frames are saved are only tested. So is that the lock is on the frames' own folder, lasts for the
+whole run, and keeps another run out whenever it starts.
 
 ## What's only tested
 

@@ -10,7 +10,10 @@ import ./shots { BadShot, NoShots }
 import ./story { Story }
 
 // Saving a frame is the only way that a file is changed, so nothing is ever deleted.
-claim never uses files except [files.read, io.make_folders, io.save]
+claim never uses files except [files.read, io.Folder.open_or_create, io.Folder.lock, io.Folder.save]
+
+// Nothing is saved until the run has locked a folder against all others.
+claim before io.Folder.save(_, _, _, _, _) { io.Folder.lock(shared: false) returned _ }
 
 // A sea is only ever a story's, and only the frame module's layers put ink on a plate.
 claim never uses seabed.invent except [Story.new]
@@ -43,6 +46,11 @@ Options is cli.Cli {
 
 type LeftoverFrame { name: Text }
 
+table LostFolder | message: LogLine {
+  in_use         | "is in use by another run; wait for it to end, or use another folder"
+  moved          | "was moved while its frames were being written"
+}
+
 // Frames count from 1, and their names sort in order.
 fn frame_name(number: Int, count: FrameCount) -> Text {
   "plate-{number.zero_pad(max(4, "{count}".size))}.ppm"
@@ -66,20 +74,28 @@ fn is_leftover(name: Str, count: FrameCount) -> Bool {
   not (1 <= number <= count and name == frame_name(number, count))
 }
 
-// The folder for one run's frames.
-type Album { path: Path, count: FrameCount }
+// A folder that's this run's alone, until the album is dropped or the run ends in any way. The lock
+// is on the folder itself, so it adds no file, and holds by whatever path the folder is named.
+type Album { path: Path, folder: io.Folder, lock: io.Lock, count: FrameCount }
 
 fn Album.open(path: Path, count: FrameCount) -> Album {
-  io.make_folders(path)
-  for name in io.list_names(path) {
+  folder = io.Folder.open_or_create(path)
+  lock = folder.lock(wait: 0s) catch io.Error { reason: :busy, .. } { fail LostFolder.in_use }
+  for name in folder.list_names() {
     if is_leftover(name, count) { fail LeftoverFrame { name } }
   }
 
-  Album { path, count }
+  Album { path, folder, lock, count }
 }
 
+// It saves to the folder that it locked, since the path may have come to name another run's.
 fn Album.save(self, number: Int, ppm: [u8]) {
-  io.save("{@path}/{frame_name(number, @count)}", ppm, durable: false)
+  @folder.save(frame_name(number, @count), ppm, durable: false)
+  if not (io.stat(@path) is some(named)
+      and @folder.stat() is some(own)
+      and named.is_same_file(own)) {
+    fail LostFolder.moved
+  }
 }
 
 fn write_frames(reel: Film, seed: Int, credit: Credit?, folder: Path?) {
@@ -144,6 +160,7 @@ fn main() -> u8 {
         1,
         "herds: {old_frame.name} is left from another run; remove it, or use another folder",
       )
+      LostFolder(fault) => io.report(1, "herds: the folder {fault.message}")
       io.Error(reason) => io.report(1, "herds: {reason}")
     }
   }

@@ -1,6 +1,7 @@
 // These tests run the real main on a simulated machine.
 import shlex
 import sim
+import tasks
 import server/scenarios { CommandResult, read_file, read_file_bytes, run_command, write_file }
 import ./lens
 
@@ -129,6 +130,16 @@ test "whenever a second run starts, it's refused or has the folder to itself" wi
     // The first run isn't disturbed, and its frames are replaced only if it had finished.
     expect first.exit_code == 0
     expect words_in("out") == if second == (0, "AA") { "BB" } else { "AA" }
+  })
+}
+
+test "of three runs that start together, any that goes ahead leaves only its own frames"
+    with scenarios {
+  scenarios.run(save_words, autostart: false, () => {
+    words = ["A", "B", "C"]
+    codes = simulate(only: [], () => tasks.map(words, word => run_command("out {word}").exit_code))
+    expect codes.all(code => code is 0 | 1)
+    expect any i, word in words { codes[i] == 0 and words_in("out") == word.repeat(2) }
   })
 }
 
