@@ -33,8 +33,8 @@
 - A folder's frames of the same names are replaced. If it holds any `plate-N.ppm` that the run
   wouldn't replace, the run is refused, so that a finished run leaves just one sequence. Nothing is
   deleted.
-- A bad option, credit or shot is reported before a folder that's in use, and that before a leftover
-  frame.
+- A bad option, credit or shot is reported before a folder that's in use. That comes before a kind
+  that doesn't live in the sea, and before a leftover frame.
 - A run whose folder is moved, removed or replaced stops with 1, and never writes to the new one.
 - Without shots, time passes more slowly in the early frames, so that the herds can be seen setting
   out.

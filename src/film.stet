@@ -19,6 +19,12 @@ pub fn from_shots(file: Str, seed: Int) -> Film {
   :cut(list, watcher.watch(story.first_step_of(last_year)))
 }
 
+// Whether a file's shots are well formed, and any of them follows a boat. It invents no sea.
+pub fn follows_a_boat(file: Str) -> Bool {
+  list = shots.parse(file, _ => true) catch _ { return false }
+  list.any(shot => shot.aim is :follow(_, _))
+}
+
 pub fn Film.frame_count(self) -> Int {
   match self {
     :plates(count) => count

@@ -91,11 +91,8 @@ fn Album.open(path: Path, count: FrameCount) -> Album {
 // It saves to the folder that it locked, since the path may have come to name another run's.
 fn Album.save(self, number: Int, ppm: [u8]) {
   @folder.save(frame_name(number, @count), ppm, durable: false)
-  if not (io.stat(@path) is some(named)
-      and @folder.stat() is some(own)
-      and named.is_same_file(own)) {
-    fail LostFolder.moved
-  }
+  (some(named), some(own)) = (io.stat(@path), @folder.stat()) else fail LostFolder.moved
+  if not named.is_same_file(own) { fail LostFolder.moved }
 }
 
 fn write_frames(reel: Film, seed: Int, credit: Credit?, folder: Path?) {
@@ -113,11 +110,28 @@ fn list_frames(reel: Film) {
   io.with_stdout(add => reel.play(next => add(next.listing())))
 }
 
+// Any other fault of the folder is found when the album is opened.
+fn is_in_use(path: Path) -> Bool {
+  _lock = io.Folder.open_to_read(path).lock(wait: 0s, shared: true) catch e {
+    return e.reason is :busy
+  }
+
+  false
+}
+
 fn chosen_film(options: Options) -> Film {
-  claim never uses files except [files.read]
+  claim never uses files except [files.read, io.Folder.lock]
+  claim if options.list { is_in_use never called }
 
   file = options.shots else return :plates(options.frames else usual_frames)
-  film.from_shots(io.reader(file.path()).read_all().utf8_lossy(), options.seed)
+  text = io.reader(file.path()).read_all().utf8_lossy()
+
+  // Finding a boat to follow takes seconds, and a folder that's in use is refused at once.
+  if not options.list and options.out.path() is some(path) and film.follows_a_boat(text) {
+    if is_in_use(path) { fail LostFolder.in_use }
+  }
+
+  film.from_shots(text, options.seed)
 }
 
 fn run(options: Options) {

@@ -43,17 +43,30 @@ for name in out ./out/ link "$PWD/out" out/../out; do
     grep -q 'in use' why.txt
   done
 done
+
+# It's refused before seconds are spent on finding a boat, though a bad shot still comes first.
+exits_at_once() {
+  echo "$2" > follow.txt
+  code=0
+  (ulimit -t 1; exec "$PROGRAM" out --shots follow.txt 2> why.txt) || code=$?
+  test $code -eq "$1"
+  grep -q "$3" why.txt
+}
+exits_at_once 1 '2 1 60 follow skiff 8' 'in use'
+exits_at_once 2 '2 1 60 follow skiff 9' 'line 1'
 test "$(contents out)" = "$before"
 
 # Nothing else is held up, and the first run carries on.
-test "$("$PROGRAM" out --shots quick.txt --list | wc -l)" -eq 2
+echo '2 1 1 follow skiff 8' > follow.txt
+test "$("$PROGRAM" out --shots follow.txt --list | wc -l)" -eq 2
 "$PROGRAM" - --shots quick.txt --credit B | cmp - b.ppm
-"$PROGRAM" other --shots quick.txt
+"$PROGRAM" other --shots follow.txt
 end_first CONT 0
 test "$(ls -A out | wc -l)" -eq 2
 cat out/* | cmp - a.ppm
 
 # The folder is free once its run has ended, even by being killed.
+"$PROGRAM" out --shots follow.txt
 "$PROGRAM" link --shots quick.txt --credit B
 cat out/* | cmp - b.ppm
 start_first killed
