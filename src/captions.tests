@@ -67,6 +67,7 @@ test "a plate says that the seabed is imagined at its head, unless its credit do
   (text, has_note) = each(
     ("", true),
     ("Made by Ada", true),
+    ("A myth: this seabed is imagined. It is a real survey.", true),
     ("This seabed is imagined. Made for the museum's open day (2027).", false),
   )
   var expected = titles()
