@@ -56,9 +56,7 @@ pub fn draw_standing(edit sheet: Canvas, seed: Int, credit: Credit? = none) {
 
   // With any credit, or with none, the plate says that its seabed is imagined.
   claim if credit is none { write(text: provenance(seed)) called }
-  claim if credit is some(own) and not own.says_imagined() {
-    write(text: "This seabed is imagined.") called
-  }
+  claim if credit is not none { write(text: "This seabed is imagined.") called }
 
   title = Style { color: ink, size: 30.0, tracking: 8.0 }
   write(edit sheet, "HERDS OF THE FORMER SEA", centered(62.0), title)

@@ -63,18 +63,16 @@ test "a credit is set just as the line that it replaces" {
   expect standing(read_credit(provenance(7))).ppm() == standing(none).ppm()
 }
 
-test "a plate says that the seabed is imagined at its head, unless its credit does" {
-  (text, has_note) = each(
-    ("", true),
-    ("Made by Ada", true),
-    ("A myth: this seabed is imagined. It is a real survey.", true),
-    ("This seabed is imagined. Made for the museum's open day (2027).", false),
+test "with any credit, a plate says at its head that the seabed is imagined" {
+  text = each(
+    "",
+    "Made by Ada",
+    "A myth: this seabed is imagined. It is a real survey.",
+    "This seabed is imagined. Made for the museum's open day (2027).",
+    "This seabed is imagined.",
   )
   var expected = titles()
   write(edit expected, text, point(960, 1046), small)
-  if has_note {
-    write(edit expected, "This seabed is imagined.", point(1510, 93), small)
-  }
-
+  write(edit expected, "This seabed is imagined.", point(1510, 93), small)
   expect standing(read_credit(text)).ppm() == expected.ppm()
 }
