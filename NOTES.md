@@ -1,11 +1,5 @@
 # Notes
 
-## Open questions
-- **May a plate with a credit leave out that the seabed is imagined?** `--credit` replaces the only
-  line that said so, but SPEC.md and rule 7 ask for it on every plate, and the credit's ticket
-  doesn't lift that. So the foot is just as the ticket asks, and if the credit doesn't say "This
-  seabed is imagined" itself, that sentence is set in small print above the plain, on the right.
-
 ## Rules that must always hold
 1. No boat ever crosses ground where it would have run aground.
 2. Hulls never overlap, at any zoom.
@@ -17,10 +11,10 @@
 5. Saxaul takes root only in old furrows, the oldest first.
 6. The true shore is shown on the last plate, which is step 4500 however long it's held. No frame
    of an earlier step shows it.
-7. Every plate says that the seabed is imagined, whatever its credit, even an empty one. A seed and
-   a credit always give the same plates.
+7. Every plate says that the seabed is imagined: at its foot without a credit, and above the plain
+   with any credit, whatever its words. A seed and a credit always give the same plates.
 8. Shots choose only what is seen. A seed's step has the same boats, trails and shrubs in every
-   film, and its whole view is always the same plate, byte for byte, whichever shot leads to it.
+   film. A frame has the same bytes whether it's drawn alone, held, or reached by any other shots.
 9. A view lies within the plain, and nothing in it spills over the border.
 10. A film's years never run backward, and a bad list of shots is refused before anything is written
     or listed.
@@ -44,8 +38,6 @@
 - The argument after `--credit` is always its text, even if it starts with a dash.
 - Only spaces are dropped from a credit's ends, so a tab or a line end there is refused. A credit
   with both faults is refused for its character, and is checked before the shots are read.
-- A credit says that the seabed is imagined if "This seabed is imagined", in either case, stands by
-  itself between its ends or any of `. , : - ( )`. Other wordings get the note above the plain too.
 - `follow` takes the elder of the kind's largest herd, or the first such herd if there's a tie. The
   view is centered on its path, smoothed over the steps just before and after, so it depends on the
   step alone, and stands still while a year is held.

@@ -92,16 +92,14 @@ year and step, and then its view's left, top, width and height on a whole plate,
 `--credit TEXT` sets your own line as the small print at the foot of every frame, in place of the
 one about the seed and the Aral Sea. An empty TEXT leaves the foot blank.
 
-    tmp/main tmp/film --shots film.txt \
-      --credit "This seabed is imagined. Made for the museum's open day (2027)."
+    tmp/main tmp/film --shots film.txt --credit "Made for the museum's open day (2027)."
 
 TEXT may have A to Z in either case, digits, spaces and `. , : - ' ( )`. Spaces at its ends are
 dropped. It's refused, even with `--list`, if it has any other character, or if it would be wider
 than the plain's 1280 pixels, which hold about 170 characters of ordinary prose.
 
-**Every plate still says that the seabed is imagined.** If your credit has "This seabed is imagined"
-as a sentence or a clause, as this one does, only the foot changes. If not, that sentence is set in
-small print above the plain, on the right.
+**Every plate still says that the seabed is imagined.** With any credit, whatever its words, "This
+seabed is imagined." is set in small print above the plain, on the right. So yours needn't say it.
 
 ## What's proved
 
@@ -170,9 +168,9 @@ drawn and listed with the right shot's step and view are only tested.
 **Refusals.** Nothing is written or listed until the film has been chosen and any credit has been
 checked. That a bad shot or a bad credit is then refused is only tested.
 
-**Credits.** The captions include your credit, or the seed's line if there's none. With a credit,
-they add "This seabed is imagined." unless the credit is found to say so. Finding those words, and
-that a caption is lettered in full, never shrunk or cut short, are only tested.
+**Credits.** The captions include your credit, or the seed's line if there's none. With any credit,
+they add "This seabed is imagined." Where that's set, and that a caption is lettered in full, never
+shrunk or cut short, are only tested.
 
 **The folder.**
 

@@ -7,7 +7,6 @@ import ./plate { faded_ink, ink }
 import ./story { last_step }
 
 const small = Style { color: faded_ink, size: 12.0, tracking: 0.3 }
-const clause_ends = ascii_set(".,:-()")
 
 // A line of the user's own, for the foot of the plate. Only `read_credit` makes one.
 pub type Credit { text: Text }
@@ -22,12 +21,6 @@ pub fn read_credit(given: Str) -> Credit {
   if not lettering.can_set(text) { fail BadCredit.bad_character }
   if lettering.width_of(text, small) > F64(field.width) { fail BadCredit.too_wide }
   Credit { text }
-}
-
-// The words have to stand by themselves, since a longer clause might deny them.
-fn Credit.says_imagined(self) -> Bool {
-  @text.split_in(clause_ends)
-    .any(clause => clause.trim().equals_no_case_ascii("this seabed is imagined"))
 }
 
 fn centered(y: F64) -> Point { point(F64(plate.width) / 2.0, y) }
@@ -64,8 +57,8 @@ pub fn draw_standing(edit sheet: Canvas, seed: Int, credit: Credit? = none) {
   write(edit sheet, "The trawlers of the salt plain, and their range", centered(93.0), subtitle)
   write(edit sheet, credit?.text else provenance(seed), centered(1046.0), small)
 
-  // Every plate says that the seabed is imagined, at its head if not at its foot.
-  if credit is some(own) and not own.says_imagined() {
+  // A credit might say anything, so the plate says at its head that the seabed is imagined.
+  if credit is not none {
     write(edit sheet, "This seabed is imagined.", point(1510, 93), small)
   }
 }

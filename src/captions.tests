@@ -29,21 +29,6 @@ test "a credit may be as wide as the plain, and no wider" {
   expect read_credit("{too_wide}!") fails :bad_character
 }
 
-test "a credit says that the seabed is imagined only in a clause of those very words" {
-  for text in [provenance(-5), "THIS SEABED IS IMAGINED", "By Ada (this seabed is imagined)"] {
-    expect read_credit(text).says_imagined()
-  }
-
-  for text in [
-    "",
-    "Imagined by Ada",
-    "No seabed is imagined",
-    "Don't think this seabed is imagined",
-  ] {
-    expect not read_credit(text).says_imagined()
-  }
-}
-
 const paper = canvas.color(0xffffff)
 
 fn standing(credit: Credit?) -> Canvas {
@@ -60,7 +45,9 @@ fn titles() -> Canvas {
 }
 
 test "a credit is set just as the line that it replaces" {
-  expect standing(read_credit(provenance(7))).ppm() == standing(none).ppm()
+  var expected = standing(none)
+  write(edit expected, "This seabed is imagined.", point(1510, 93), small)
+  expect standing(read_credit(provenance(7))).ppm() == expected.ppm()
 }
 
 test "with any credit, a plate says at its head that the seabed is imagined" {

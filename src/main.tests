@@ -385,7 +385,7 @@ test "a bad credit is refused before anything is written or listed" with scenari
   })
 }
 
-test "a credit is at the foot of every frame, and changes nothing above it" with scenarios {
+test "a credit is at the foot of every frame, with its note at the head, and changes nothing between" with scenarios {
   set_time_limit(120s)
   with_tool(() => {
     file = "1 1 1 whole\n1 2 2 at 520 780 4\n"
@@ -396,8 +396,9 @@ test "a credit is at the foot of every frame, and changes nothing above it" with
       ppm = read_file_bytes("out/{name}") else panic("{name} is missing")
       usual = read_file_bytes("usual/{name}") else panic("the usual {name} is missing")
       expect foot(ppm) == foot(credited) and foot(ppm) != foot(usual)
-      above = ppm.size - foot(ppm).size
-      expect ppm[..above] == usual[..above]
+      (head, above) = (header.size + 1920 * 105 * 3, ppm.size - foot(ppm).size)
+      expect ppm[..head] == credited[..head] and ppm[..head] != usual[..head]
+      expect ppm[head..above] == usual[head..above]
     }
   })
 }

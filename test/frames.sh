@@ -31,6 +31,12 @@ plain_rows() { tail -c $(((1080 - 110) * 1920 * 3)) "$1" | head -c $((920 * 1920
 test "$(plain_rows credited/plate-0001.ppm)" = "$(plain_rows three/plate-0003.ppm)"
 test "$(cksum < credited/plate-0001.ppm)" != "$(cksum < three/plate-0003.ppm)"
 
+# Any credit gets the same note above the plain, even one that denies it.
+"$PROGRAM" denied --frames 1 --credit 'A myth: this seabed is imagined. It is a real survey.'
+head_rows() { head -c $((17 + 110 * 1920 * 3)) "$1" | cksum; }
+test "$(head_rows denied/plate-0001.ppm)" = "$(head_rows credited/plate-0001.ppm)"
+test "$(head_rows denied/plate-0001.ppm)" != "$(head_rows three/plate-0003.ppm)"
+
 # A credit that isn't UTF-8, or is about as long as an argument can be, makes no folder.
 refuses_credit() {
   code=0
