@@ -74,6 +74,12 @@ code=0
 test $code -eq 2
 test ! -e refused
 
+# Two close views of places where a boat once circled.
+echo '1 40 40 at 870 432 8' > ring.txt
+"$PROGRAM" ring --seed 471 --shots ring.txt
+echo '1 59 59 at 831 369 6' > ring.txt
+"$PROGRAM" ring --seed 20270816 --shots ring.txt
+
 # The README's film is film.txt, which lasts a minute and ends on the last plate.
 project=$(dirname "$0")/..
 test -z "$(sed 's/^./    &/' "$project/film.txt" | grep -Fxv -f "$project/README.md")"

@@ -26,3 +26,13 @@ echo retouched >> out/plate-0030.ppm
 for name in out/*; do
   test "$name" = out/plate-0030.ppm || cmp "$name" alone.ppm
 done
+
+# A shorter hold is refused there, and one as long replaces every frame.
+echo '59 1 1 whole' > short.txt
+code=0
+"$PROGRAM" out --shots short.txt 2> why.txt || code=$?
+test $code -eq 1
+grep -q plate-0060.ppm why.txt
+echo '60 1 1 whole' > again.txt
+"$PROGRAM" ./out/ --shots again.txt --credit B
+test "$(cat out/* | cksum)" = "$("$PROGRAM" - --shots again.txt --credit B | cksum)"
