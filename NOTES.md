@@ -42,9 +42,9 @@
   view is centered on its path, smoothed over the steps just before and after, so it depends on the
   step alone, and stands still while a year is held.
 - The six rusts are easy to tell apart, and darker with depth.
-- A boat that has kept for 300 steps to ground no wider than two berths, or 48 pixels if that's more,
-  leaves it if there's a way, and doesn't graze as it goes. Others make way, and the first to tire
-  goes first. An elder may be back on its next lap, so a small bay can still get a ring.
+- A boat that has kept for about five years to ground no wider than two berths, or 48 pixels if
+  that's more, leaves it if there's a way, and doesn't graze as it goes. Others make way, and the
+  first to tire goes first. An elder may be back on its next lap, so a small bay can still get a ring.
 - Now and then a young boat is cut off by a crowd or a shoal, and follows the shore alone for a long
   while. It doesn't search for a way back.
 - The skiffs' trail runs a little inside the blue line, since the whole hull has to clear the ground.

@@ -18,7 +18,10 @@ data Departure { index: Int, from: Point, way: List<Point> = [] }
 const steps_between_looks = 20
 
 // A mother ship in a crowd may need as long again to get away, and no boat may stay for over 700.
-const patience = 300
+const patience = 340
+
+// One that has come most of the way across its haunt may only be slow, and is left to graze longer.
+const patience_while_crossing = 400
 
 // How many more waypoints a boat will walk, to come out where it would like to.
 const longest_detour = 15
@@ -39,6 +42,10 @@ pub fn is_one_place(cells: [Int], kind: Kind) -> Bool {
 pub fn Haunt.new() -> Haunt { Haunt {} }
 pub fn Departures.new() -> Departures { Departures {} }
 
+pub fn Departures.has(self, index: Int) -> Bool {
+  @queue.any(departure => departure.index == index)
+}
+
 // Counts one step for the boat whose hull is at `index`, and has it leave if it has stayed too
 // long. `is_onward` says whether it would like to get from one place to another.
 pub fn Haunt.pass_time(
@@ -56,8 +63,9 @@ pub fn Haunt.pass_time(
     @places.remove_range(0, far + 1)
   }
 
-  is_tired = @places.size * steps_between_looks >= patience
-  if is_tired and not departures.queue.any(departure => departure.index == index) {
+  is_crossing = @places.first() is some(first) and (first - at).length() > 0.6 * width
+  limit = if is_crossing { patience_while_crossing } else { patience }
+  if @places.size * steps_between_looks >= limit and not departures.has(index) {
     departures.queue.push(Departure { index, from: middle_of(@places) })
   }
 

@@ -231,10 +231,11 @@ fn Herd.move_on(
 
   toward = try departures.steer(index, boats)
 
-  // It drops whatever it was doing, which would only bring it back.
+  // It drops whatever it was doing, which would only bring it back. But an elder that's just
+  // making way goes on with its journey afterward.
   member.boat.shying = 0
   member.footstep += nearest_footstep(@trail[member.footstep..], boats.hulls[index].at.point())
-  if rank == 0 { @route.clear() }
+  if rank == 0 and departures.has(index) { @route.clear() }
   Wish { toward, haste: 1.25, bite: boat.nibble, least_slack: -F64.infinity() }
 }
 

@@ -385,7 +385,8 @@ test "a bad credit is refused before anything is written or listed" with scenari
   })
 }
 
-test "a credit is at the foot of every frame, with its note at the head, and changes nothing between" with scenarios {
+test "a credit is at the foot of every frame, with its note at the head, and changes nothing between"
+    with scenarios {
   set_time_limit(120s)
   with_tool(() => {
     file = "1 1 1 whole\n1 2 2 at 520 780 4\n"
