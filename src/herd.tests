@@ -6,8 +6,8 @@ import ./fleet { Fleet }
 import ./outline { point }
 import ./seabed { Seabed }
 import ./test_seas {
-  bowl, distance_from_middle, hollows, hourglass_count, hourglasses, middle, middle_of_hollow,
-  middle_of_hourglass, round_sea, two_pools,
+  blind_creeks, bowl, distance_from_middle, hollows, hourglass_count, hourglasses, middle,
+  middle_of_hollow, middle_of_hourglass, round_sea, two_pools,
 }
 
 fn plain_of(sea: Seabed) -> Plain {
@@ -308,4 +308,19 @@ test "a hollow with no way out has a herd only if there's room to roam in it" {
   }
 
   expect longest_stay(edit herds, edit plain, pasture, 800) <= 700
+}
+
+test "no boat is trapped in a blind creek by one that wants to leave that way" {
+  set_time_limit(120s)
+  kind = each(Kind.skiff, Kind.launch, Kind.seiner)
+  berth = F64(fleet.berth(kind))
+  sea = blind_creeks(3.3 * berth + 6.0, 2.0 * berth + 5.0, number => berth + 48.0 + F64(number))
+  pasture = Pasture(sea, kind)
+  var plain = plain_of(sea), herds = List<Herd>()
+  grazing = pasture.grazing()
+  for number in 0..hourglass_count {
+    herds.push(herd_near(edit plain, pasture, grazing, middle_of_hollow(number)))
+  }
+
+  expect longest_stay(edit herds, edit plain, pasture, 2000) <= 700
 }

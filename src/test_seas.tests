@@ -80,4 +80,16 @@ pub fn hollows(radius: fn(Int) -> F64, width: fn(Int) -> F64) -> Seabed {
   }
 }
 
+// The same, but each hollow has only a creek, which ends at a `length` from the hollow's middle.
+pub fn blind_creeks(radius: F64, width: F64, length: fn(Int) -> F64) -> Seabed {
+  Seabed {
+    depths: List.filled_by(field.area, cell => {
+      number = cell / field.width / 140 * 4 + cell % field.width / 320
+      offset = field.center(cell) - middle_of_hollow(number)
+      is_creek = 0.0 < offset.x < length(number) and offset.y.abs() < width / 2.0
+      if offset.length() < radius or is_creek { 1000 } else { 0 }
+    }),
+  }
+}
+
 pub fn middle_of_hollow(number: Int) -> Point { middle_of_hourglass(number) - point(85, 0) }
