@@ -3,7 +3,7 @@
 import ./field
 import ./fleet { Fleet, Hull }
 import ./outline { Point, point }
-import ./pasture { survey_where }
+import ./pasture { Pasture, survey_where }
 import ./species { Kind }
 
 // `places` are where one boat was at each look, as far back as they're all near it.
@@ -13,7 +13,8 @@ pub type Haunt { steps: Int = 0, places: List<Point> = [] }
 pub type Departures { queue: List<Departure> = [] }
 
 // The hull at `index` is leaving the ground around `from`. The end of its way is first.
-data Departure { index: Int, from: Point, way: List<Point> = [] }
+// `effort` is how many cells it has tried to walk along that.
+data Departure { index: Int, from: Point, way: List<Point> = [], effort: F64 = 0.0 }
 
 const steps_between_looks = 20
 
@@ -52,6 +53,7 @@ pub fn Haunt.pass_time(
   edit self,
   index: Int,
   boats: Fleet,
+  pasture: Pasture,
   edit departures: Departures,
   is_onward: fn(Point, Point) -> Bool,
 ) {
@@ -71,7 +73,7 @@ pub fn Haunt.pass_time(
 
   @places.push(at)
   if edit departures.queue.first_where(departure => departure.index == index) is some(own) {
-    own.find_way(boats, is_onward)
+    own.find_way(boats, pasture, is_onward)
   }
 }
 
@@ -83,12 +85,13 @@ fn middle_of(places: [Point]) -> Point {
 
 // It keeps to its way while that's free. Otherwise it goes around the other boats, or if it's boxed
 // in, through where they are. In a hollow with no way out, the way stays empty.
-fn Departure.find_way(edit self, boats: Fleet, is_onward: fn(Point, Point) -> Bool) {
+fn Departure.find_way(edit self, boats: Fleet, pasture: Pasture, is_onward: fn(Point, Point) -> Bool) {
   if not @way.is_empty() and @way.all(place => @has_room(place, boats)) { return }
 
-  @way = @best_way(boats, is_onward, place => @floats(place, boats) and @has_room(place, boats))
+  at = boats.hulls[@index].at.point()
+  @way = @best_way(at, pasture, is_onward, place => @floats(place, boats) and @has_room(place, boats))
   if @way.is_empty() {
-    @way = @best_way(boats, is_onward, place => @floats(place, boats))
+    @way = @best_way(at, pasture, is_onward, place => @floats(place, boats))
   }
 }
 
@@ -109,22 +112,24 @@ fn Departure.has_room(self, place: Point, boats: Fleet) -> Bool {
   true
 }
 
-// A short way over open ground that ends clear of the haunt, or an empty one if there's none.
+// A short way over open ground that ends clear of the haunt, or an empty one if there's none. It may
+// pass through a creek, but doesn't end in one, which might be blind.
 fn Departure.best_way(
   self,
-  boats: Fleet,
+  at: Point,
+  pasture: Pasture,
   is_onward: fn(Point, Point) -> Bool,
   is_open: fn(Point) -> Bool,
 ) -> List<Point> {
-  hull = boats.hulls[@index]
-  far = width_of_a_haunt(hull.kind) + 3.0
-  survey = survey_where(hull.at.point(), field.width, cell => {
+  far = width_of_a_haunt(pasture.kind) + 3.0
+  survey = survey_where(at, field.width, cell => {
     (field.center(cell) - @from).length() < far + 4.0 and is_open(field.center(cell))
   })
 
   var ways = List<List<Point>>()
   for i, cell in survey.cells {
-    if (field.center(cell) - @from).length() >= far { ways.push(survey.way_back(i)) }
+    end = field.center(cell)
+    if (end - @from).length() >= far and pasture.slack_at(end) >= 0.0 { ways.push(survey.way_back(i)) }
   }
 
   ways.min_by(way => way.size + if is_onward(@from, way[0]) { 0 } else { longest_detour }) else []
@@ -136,11 +141,15 @@ pub fn Departures.steer(edit self, index: Int, boats: Fleet) -> Point? {
   at = hull.at.point()
   if edit @queue.first_where(departure => departure.index == index) is some(own) {
     while own.way.last() is some(next) and (next - at).length() <= 5.0 { _ = own.way.pop() }
+
+    // One that can't get through loses its turn, since it may be trapping the boat that it pushes.
+    if own.effort > 2.0 * width_of_a_haunt(hull.kind) { own.way.clear() }
   }
 
   @queue.retain(departure => not departure.way.is_empty())
-  for departure in @queue {
+  for edit departure in @queue {
     if departure.index == index {
+      departure.effort += hull.kind.pace
       return (departure.way[departure.way.size - 1] - at).normalize_or_zero()
     }
 

@@ -224,7 +224,7 @@ fn Herd.move_on(
   index = member.boat.index
 
   // An elder makes for a lane that won't lead it straight back, and the young make for the elder.
-  member.haunt.pass_time(index, boats, edit departures, (from, to) => {
+  member.haunt.pass_time(index, boats, pasture, edit departures, (from, to) => {
     if rank > 0 { return (to - elder_at).length() < (from - elder_at).length() }
     pasture.slack_at(to) < 6.0 and pasture.alongshore(to).dot(to - from) > 0.0
   })
