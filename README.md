@@ -208,9 +208,9 @@ whole run, and keeps another run out whenever it starts.
   Herds of every kind and size move on from small bays, and none starts in a hollow that would hold
   it in one place.
 - **The whole sea appears, and the herds keep moving.** test/inspection.stet watches a story from
-  start to finish, and judges it by the seabed's own depths. The gate runs 22 seeds, and
+  start to finish, and judges it by the seabed's own depths. The gate runs 23 seeds, and
   `sh slow/many_seas.sh` runs seeds 1 to 300 in five to ten minutes. Each sea has to meet these
-  limits, and three of the 22 are held to closer ones.
+  limits, and three of the 23 are held to closer ones.
 
 | In each sea | Limit |
 |-|-|

@@ -12,9 +12,14 @@ pub type Haunt { steps: Int = 0, places: List<Point> = [] }
 // The boats that are leaving their haunts. The one that tired first has the right of way.
 pub type Departures { queue: List<Departure> = [] }
 
-// The hull at `index` is leaving the ground around `from`. The end of its way is first.
-// `effort` is how many cells it has tried to walk along that.
-data Departure { index: Int, from: Point, way: List<Point> = [], effort: F64 = 0.0 }
+data Departure {
+  index: Int,             // The position of the boat's hull in the fleet.
+  from: Point,            // The middle of its haunt.
+  distance: F64,          // How far from there it means to go.
+  least_distance: F64,    // What it will settle for, in a hollow that has no room for that.
+  way: List<Point> = [],  // The end is first.
+  effort: F64 = 0.0,      // How many cells it has tried to walk.
+}
 
 const steps_between_looks = 20
 
@@ -60,7 +65,7 @@ pub fn Haunt.pass_time(
   @steps += 1
   if @steps % steps_between_looks != 1 { return }
 
-  (at, width) = (boats.hulls[index].at.point(), width_of_a_haunt(boats.hulls[index].kind))
+  (at, width) = (boats.hulls[index].at.point(), width_of_a_haunt(pasture.kind))
   if @places.find_last_where(place => (place - at).length() > width) is some(far) {
     @places.remove_range(0, far + 1)
   }
@@ -68,7 +73,13 @@ pub fn Haunt.pass_time(
   is_crossing = @places.first() is some(first) and (first - at).length() > 0.6 * width
   limit = if is_crossing { patience_while_crossing } else { patience }
   if @places.size * steps_between_looks >= limit and not departures.has(index) {
-    departures.queue.push(Departure { index, from: middle_of(@places) })
+    // A boat that walks the whole of a small hollow is left to it, but not one that keeps to a
+    // part.
+    lately = @places.last_items(patience / steps_between_looks).map(place => field.cell_at(place))
+    distance = width + 3.0
+    is_pent = is_one_place(lately, pasture.kind)
+    least_distance = if is_pent { width_of_a_place(pasture.kind) / 2.0 } else { distance }
+    departures.queue.push(Departure { index, from: middle_of(@places), distance, least_distance })
   }
 
   @places.push(at)
@@ -85,13 +96,20 @@ fn middle_of(places: [Point]) -> Point {
 
 // It keeps to its way while that's free. Otherwise it goes around the other boats, or if it's boxed
 // in, through where they are. In a hollow with no way out, the way stays empty.
-fn Departure.find_way(edit self, boats: Fleet, pasture: Pasture, is_onward: fn(Point, Point) -> Bool) {
+fn Departure.find_way(
+  edit self,
+  boats: Fleet,
+  pasture: Pasture,
+  is_onward: fn(Point, Point) -> Bool,
+) {
   if not @way.is_empty() and @way.all(place => @has_room(place, boats)) { return }
 
   at = boats.hulls[@index].at.point()
-  @way = @best_way(at, pasture, is_onward, place => @floats(place, boats) and @has_room(place, boats))
-  if @way.is_empty() {
+  @way =
+    @best_way(at, pasture, is_onward, place => @floats(place, boats) and @has_room(place, boats))
+  while @way.is_empty() and @distance >= @least_distance {
     @way = @best_way(at, pasture, is_onward, place => @floats(place, boats))
+    if @way.is_empty() { @distance -= 3.0 }
   }
 }
 
@@ -112,7 +130,7 @@ fn Departure.has_room(self, place: Point, boats: Fleet) -> Bool {
   true
 }
 
-// A short way over open ground that ends clear of the haunt, or an empty one if there's none. It may
+// A short way over open ground that ends far enough away, or an empty one if there's none. It may
 // pass through a creek, but doesn't end in one, which might be blind.
 fn Departure.best_way(
   self,
@@ -121,15 +139,16 @@ fn Departure.best_way(
   is_onward: fn(Point, Point) -> Bool,
   is_open: fn(Point) -> Bool,
 ) -> List<Point> {
-  far = width_of_a_haunt(pasture.kind) + 3.0
   survey = survey_where(at, field.width, cell => {
-    (field.center(cell) - @from).length() < far + 4.0 and is_open(field.center(cell))
+    (field.center(cell) - @from).length() < @distance + 4.0 and is_open(field.center(cell))
   })
 
   var ways = List<List<Point>>()
   for i, cell in survey.cells {
     end = field.center(cell)
-    if (end - @from).length() >= far and pasture.slack_at(end) >= 0.0 { ways.push(survey.way_back(i)) }
+    if (end - @from).length() >= @distance and pasture.slack_at(end) >= 0.0 {
+      ways.push(survey.way_back(i))
+    }
   }
 
   ways.min_by(way => way.size + if is_onward(@from, way[0]) { 0 } else { longest_detour }) else []

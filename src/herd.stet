@@ -234,8 +234,11 @@ fn Herd.move_on(
   // It drops whatever it was doing, which would only bring it back. But an elder that's just
   // making way goes on with its journey afterward.
   member.boat.shying = 0
-  member.footstep += nearest_footstep(@trail[member.footstep..], boats.hulls[index].at.point())
   if rank == 0 and departures.has(index) { @route.clear() }
+
+  // It may be going back along the trail, and keeps its place there so as not to be cut off.
+  behind = max(member.footstep - spacing(@kind), 0)
+  member.footstep = behind + nearest_footstep(@trail[behind..], boats.hulls[index].at.point())
   Wish { toward, haste: 1.25, bite: boat.nibble, least_slack: -F64.infinity() }
 }
 
