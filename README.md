@@ -220,11 +220,23 @@ whole run, and keeps another run out whenever it starts.
 | any part of the shore, and each harbor | within 25 pixels of a furrow |
 | any boat, at any time in the story | 700 steps at most within a berth's width of one place |
 
-**Not every seed meets them.** Of seeds 2001 to 2600, which the habits weren't tuned on, one
-doesn't. In 2360, and in 1350 too, only 97.7% of the shore is within 15 pixels of a furrow.
+**Not every seed meets them.** Seeds 1 to 300 do. Of seeds 20001 to 21000, which the habits weren't
+tuned on, these don't:
 
-No limit says how close the young keep to their elder. In about one sea in a hundred, a young boat
-is over 200 pixels from it for more than 700 steps, as in seed 2030.
+| Seed | Its miss |
+|-|-|
+| 20092, the worst | 79.8% of the mother ships' contour is shown, as one of their deeps is left half charted |
+| 20329 | 85.2% of the mother ships' contour is shown |
+| 20242 | 97.4% of the shore is within 15 pixels of a furrow |
+| 20843 | a mother ship takes 720 steps to get from end to end of a hollow that's just over two berths wide |
+| 20208 | a seiner is held at the tip of a small hollow for 720 steps |
+
+Seeds 1350 and 2360 show 97.7% of the shore. A boat counts as in one place for as long as it keeps
+to ground that's no more than two berths wide, which takes in any ring within a berth's width of its
+middle. That none stays too long is only tested, and isn't proved for every sea.
+
+No limit says how close the young keep to their elder. In about three seas in a hundred, a young boat
+is over 200 pixels from it for more than 700 steps, as in seed 2004.
 
 ## The code
 
