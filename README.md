@@ -208,9 +208,9 @@ whole run, and keeps another run out whenever it starts.
   Herds of every kind and size move on from small bays, and none starts in a hollow that would hold
   it in one place.
 - **The whole sea appears, and the herds keep moving.** test/inspection.stet watches a story from
-  start to finish, and judges it by the seabed's own depths. The gate runs 23 seeds, and
+  start to finish, and judges it by the seabed's own depths. The gate runs 24 seeds, and
   `sh slow/many_seas.sh` runs seeds 1 to 300 in five to ten minutes. Each sea has to meet these
-  limits, and three of the 23 are held to closer ones.
+  limits, and three of the 24 are held to closer ones.
 
 | In each sea | Limit |
 |-|-|
@@ -220,8 +220,8 @@ whole run, and keeps another run out whenever it starts.
 | any part of the shore, and each harbor | within 25 pixels of a furrow |
 | any boat, at any time in the story | 700 steps at most within a berth's width of one place |
 
-**Not every seed meets them.** Seeds 1 to 300 do. Of seeds 20001 to 21000, which the habits weren't
-tuned on, these don't:
+**Not every seed meets them.** Seeds 1 to 300 do. Seeds 20001 to 21000, which the habits weren't
+tuned on, had five misses. One was mended, with no second run of the rest, and these remain:
 
 | Seed | Its miss |
 |-|-|
@@ -229,7 +229,6 @@ tuned on, these don't:
 | 20329 | 85.2% of the mother ships' contour is shown |
 | 20242 | 97.4% of the shore is within 15 pixels of a furrow |
 | 20843 | a mother ship takes 720 steps to get from end to end of a hollow that's just over two berths wide |
-| 20208 | a seiner is held at the tip of a small hollow for 720 steps |
 
 Seeds 1350 and 2360 show 97.7% of the shore. A boat counts as in one place for as long as it keeps
 to ground that's no more than two berths wide, which takes in any ring within a berth's width of its

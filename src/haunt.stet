@@ -79,7 +79,11 @@ pub fn Haunt.pass_time(
     distance = width + 3.0
     is_pent = is_one_place(lately, pasture.kind)
     least_distance = if is_pent { width_of_a_place(pasture.kind) / 2.0 } else { distance }
-    departures.queue.push(Departure { index, from: middle_of(@places), distance, least_distance })
+
+    // If it had been all round the hollow for years, that says nothing of where it's now pent.
+    has_roamed = is_pent and @places.size > 2 * lately.size
+    from = middle_of(if has_roamed { @places.last_items(lately.size) } else { @places[..] })
+    departures.queue.push(Departure { index, from, distance, least_distance })
   }
 
   @places.push(at)

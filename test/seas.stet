@@ -6,7 +6,7 @@ import ./inspection { Findings }
 
 // Two seeds, whatever they give, and then some that once went wrong. slow/many_seas.sh runs more.
 const usual_seeds: List<Int> = [
-  2, 3, 23, 32, 48, 155, 179, 275, 390, 462, 575, 20270816, 5293, 471, -229, -214, -72,
+  2, 3, 23, 32, 48, 155, 179, 275, 390, 462, 575, 20208, 20270816, 5293, 471, -229, -214, -72,
 ]
 
 fn least_contour(sea: Findings) -> Int { sea.contours.min() else panic("there are kinds") }
