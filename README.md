@@ -21,6 +21,9 @@ or a file with no shots.
 whatever path it names the folder, and changes nothing. The folder is free as soon as the run ends,
 even if it's killed. On a network drive, only runs on the same machine may be kept out.
 
+A folder's frames of the same names are replaced. If it holds any `plate-N.ppm` that the run wouldn't
+replace, that's a leftover frame, and the run is refused.
+
 **Stopping a run can mix two sequences.** A run replaces a folder's frames one at a time, so if it's
 stopped or fails partway, the folder has its first frames and the earlier run's last ones. Use a new
 folder to keep them apart.
@@ -82,7 +85,8 @@ smoothest with a whole number of steps to a frame, such as 76 or 38 frames to a 
 A frame with the same step and view as the one before isn't drawn again, so a hold costs only the
 writing. Each frame is still a file of its own.
 
-`--list`, with or without shots, draws nothing and touches no folder. It prints each frame's number,
+`--list`, with or without shots, draws nothing and touches no folder, though it needs a FOLDER or
+`-` like any run. It prints each frame's number,
 year and step, and then its view's left, top, width and height on a whole plate, rounded:
 
     tmp/main - --shots film.txt --list
