@@ -161,6 +161,23 @@ test "--list prints the frames of a plain sequence, and touches no folder" with 
   })
 }
 
+test "time gathers speed in a plain sequence" with scenarios {
+  with_tool(() => {
+    stdout = """
+      1 1 0 320 122 1280 840
+      2 5 312 320 122 1280 840
+      3 10 734 320 122 1280 840
+      4 17 1267 320 122 1280 840
+      5 26 1910 320 122 1280 840
+      6 35 2663 320 122 1280 840
+      7 47 3526 320 122 1280 840
+      8 60 4500 320 122 1280 840
+
+      """
+    expect run_command("- -n 8 --list") == CommandResult { stdout }
+  })
+}
+
 // Runs the command with a file of shots.
 fn run_shots(arguments: Str, file: [u8]) -> CommandResult {
   write_file("film.txt", file)
@@ -274,6 +291,74 @@ test "a followed elder is in the middle of the view, in any film of that seed" w
     long = run_shots("- --list --seed 42", file).stdout
     expect long.lines()[0] == "1 1 0 320 122 1280 840"
     expect long.lines()[2] == "3 3 153 {left} {top} 160 105"
+  })
+}
+
+// This test and the next pin the boats' paths, so any change to the herds' habits will show here.
+test "each kind's elder is where it always has been in the default sea" with scenarios {
+  set_time_limit(120s)
+  with_tool(() => {
+    file = """
+      1 5 5 follow skiff 8
+      1 10 10 follow launch 8
+      1 15 15 follow seiner 8
+      1 20 20 follow common 8
+      1 25 25 follow sturgeon 8
+      1 30 30 follow mother 8
+      """
+    stdout = """
+      1 5 306 580 785 160 105
+      2 10 687 1306 613 160 105
+      3 15 1068 1161 604 160 105
+      4 20 1450 942 159 160 105
+      5 25 1831 423 527 160 105
+      6 30 2212 628 453 160 105
+
+      """
+    expect run_shots("- --list", file) == CommandResult { stdout }
+  })
+}
+
+test "the followed sturgeon trawler of seed 471 walks on, and doesn't circle" with scenarios {
+  set_time_limit(120s)
+  with_tool(() => {
+    file = "1 36 36 follow sturgeon 8\n5 36 46 follow sturgeon 8\n"
+    stdout = """
+      1 36 2670 793 387 160 105
+      2 37 2822 798 386 160 105
+      3 40 2975 851 371 160 105
+      4 41 3127 897 405 160 105
+      5 44 3280 936 476 160 105
+      6 46 3433 966 515 160 105
+
+      """
+    expect run_shots("- -s 471 --list", file) == CommandResult { stdout }
+  })
+}
+
+test "shots from another editor are listed, though FOLDER names a file" with scenarios {
+  with_tool(() => {
+    write_file("notes.txt", "Not a folder.\n")
+    file = "\u{feff}# From another editor.\r\n002 1 2 at 1599 122 5 glide\r\n\r\n1 2 2 whole\r\n"
+    stdout = "1 1 38 832 122 768 504\n2 2 77 1344 122 256 168\n3 2 77 320 122 1280 840\n"
+    expect run_shots("notes.txt --list --credit -Ada-", file) == CommandResult { stdout }
+  })
+}
+
+test "the credit is checked before the shots are read, and no refusal makes a folder"
+    with scenarios {
+  (arguments, exit_code, reason) = each(
+    ("--shots film.txt", 2, "no shots"),
+    ("--shots missing.txt", 1, "missing.txt"),
+    ("--shots missing.txt --credit 'Salt & rust'", 2, "--credit"),
+  )
+
+  with_tool(() => {
+    write_file("film.txt", "# Nothing yet.\n\n")
+    refusal = run_command("out {arguments}")
+    expect refusal.exit_code == exit_code and refusal.stdout == ""
+    expect refusal.stderr.contains(reason)
+    expect not scenarios.main_host().edit_disk(disk => disk.is_folder("out"))
   })
 }
 
