@@ -2,9 +2,9 @@
 import math { tau }
 import random
 import ./crust { Bite, Crust }
+import ./departures { Departures }
 import ./field
 import ./fleet { Fleet, Hull }
-import ./haunt { Departures }
 import ./outline { Point, direction }
 import ./pasture { Pasture }
 import ./species { Kind }

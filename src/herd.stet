@@ -1,15 +1,16 @@
 // A herd walks in file. The elder picks the way, and the younger boats follow its trail.
 import ./boat { Boat, Plain, Wish, spacing }
 import ./crust { Bite }
+import ./departures { Departures }
 import ./field
 import ./fleet { Fleet, Hull }
-import ./haunt { Departures, Haunt }
+import ./haunt { Haunt }
 import ./outline { Point }
 import ./pasture { Pasture, tightest_neck }
 import ./species { Kind }
 
 // `footstep` is the position in the herd's trail that this boat has come to.
-pub data Member { boat: Boat, footstep: Int, daring: F64, haunt: Haunt = Haunt() }
+pub data Member { boat: Boat, footstep: Int, daring: F64, haunt: Haunt }
 
 data Footstep { at: Point, is_grazing: Bool = true }
 
@@ -40,6 +41,12 @@ const untouched = 12.0
 const steps_between_searches = 400
 const rivals_distance = 120.0
 const longest_stretch = 1500  // How far back along fresh crust a herd looks for its start.
+
+// This brings a skiff, which is the quickest kind, up to the longest step that the fleet allows.
+const full_haste = 1.25
+
+// With less slack than this, an elder is near enough to a shoal to take up its lane there.
+const near_lane = 6.0
 
 // Scatters herds over a pasture, so that each separate basin has at least one. The first herds
 // start in or off the harbors.
@@ -97,6 +104,7 @@ fn gather_herd(edit plain: Plain, pasture: Pasture, home: Point, size: Int) -> H
       },
       footstep,
       daring: if rank == 0 { 8.0 } else { (0.25 + 0.75 * plain.rng.float()) * most_daring },
+      haunt: Haunt(kind),
     })
   }
 
@@ -127,7 +135,8 @@ pub fn Herd.advance(edit self, edit plain: Plain, pasture: Pasture) {
   // A follower that has been passed drops back a place, so that none waits for a boat behind it.
   @members[1..].sort_by(member => -member.footstep)
   for rank in 0..@members.size {
-    parting = @move_on(rank, plain.boats, edit plain.departures, pasture)
+    @watch_haunt(rank, plain.boats, edit plain.departures, pasture)
+    parting = @move_on(rank, plain.boats, edit plain.departures)
     if rank == 0 {
       @lay_trail(plain, is_grazing: parting is none and @route.is_empty())
     }
@@ -210,26 +219,44 @@ fn Herd.lay_trail(edit self, plain: Plain, is_grazing: Bool) {
   @members[0].footstep = @trail.size - 1
 }
 
-// Leaving a place that it has tired of, or making way for a boat that has, comes before all of a
-// boat's other habits.
-fn Herd.move_on(
+// At each look, a boat that has tired of its haunt joins the departures, and one that's among them
+// checks its way.
+fn Herd.watch_haunt(
   edit self,
   rank: Int,
   boats: Fleet,
   edit departures: Departures,
   pasture: Pasture,
-) -> Wish? {
+) {
   elder_at = boats.hulls[@members[0].boat.index].at.point()
   edit member = @members[rank]
+  if not member.haunt.count_step() { return }
+
   index = member.boat.index
+  member.haunt.look(boats.hulls[index].at.point())
+  if member.haunt.is_tiresome() and not departures.has(index) {
+    departures.join(index, member.haunt.exit())
+  }
 
   // An elder makes for a lane that won't lead it straight back, and the young make for the elder.
-  member.haunt.pass_time(index, boats, pasture, edit departures, (from, to) => {
+  departures.find_way(index, boats, pasture, (from, to) => {
     if rank > 0 { return (to - elder_at).length() < (from - elder_at).length() }
-    pasture.slack_at(to) < 6.0 and pasture.alongshore(to).dot(to - from) > 0.0
+    pasture.slack_at(to) < near_lane and pasture.alongshore(to).dot(to - from) > 0.0
   })
+}
 
-  toward = try departures.steer(index, boats)
+// The wish of a boat that's leaving its haunt, or making way for one that is.
+fn Herd.move_on(edit self, rank: Int, boats: Fleet, edit departures: Departures) -> Wish? {
+  edit member = @members[rank]
+  index = member.boat.index
+  departures.note_progress(index, boats.hulls[index])
+  toward = match try departures.order_for(index, boats) {
+    :make_way(aside) => aside
+    :leave(course) => {
+      departures.count_try(index, @kind)
+      course
+    }
+  }
 
   // It drops whatever it was doing, which would only bring it back. But an elder that's just
   // making way goes on with its journey afterward.
@@ -239,7 +266,9 @@ fn Herd.move_on(
   // It may be going back along the trail, and keeps its place there so as not to be cut off.
   behind = max(member.footstep - spacing(@kind), 0)
   member.footstep = behind + nearest_footstep(@trail[behind..], boats.hulls[index].at.point())
-  Wish { toward, haste: 1.25, bite: boat.nibble, least_slack: -F64.infinity() }
+
+  // The way out may be through a creek, so it will take any ground where it floats.
+  Wish { toward, haste: full_haste, bite: boat.nibble, least_slack: -F64.infinity() }
 }
 
 fn Herd.lead(edit self, plain: Plain, pasture: Pasture) -> Wish {
@@ -294,7 +323,11 @@ fn Herd.follow(edit self, rank: Int, plain: Plain, pasture: Pasture) -> Wish {
   if not rest_of_trail.first_items(spacing(@kind))
       .any(footstep => pasture.is_passable(at, footstep.at)) {
     @members[rank].footstep += nearest_footstep(rest_of_trail, at)
-    return Wish { toward: follower.grazing_course(plain, pasture), haste: 1.25, bite: boat.nibble }
+    return Wish {
+      toward: follower.grazing_course(plain, pasture),
+      haste: full_haste,
+      bite: boat.nibble,
+    }
   }
 
   // Where there's no room to stand aside, as in the neck of a bay, the young have to back out.
@@ -307,7 +340,7 @@ fn Herd.follow(edit self, rank: Int, plain: Plain, pasture: Pasture) -> Wish {
 
   // It never quite stops, since that would block the herds behind.
   gap = @members[rank - 1].footstep - @members[rank].footstep
-  haste = (F64(gap - spacing(@kind)) / 8.0 + 0.6).clamp(0.3, 1.25)
+  haste = (F64(gap - spacing(@kind)) / 8.0 + 0.6).clamp(0.3, full_haste)
 
   // It grazes by its own feel for the depth, so long as that's the way that the elder went.
   in_view = @trail[@members[rank].footstep..].first_items(spacing(@kind))

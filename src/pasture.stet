@@ -16,7 +16,9 @@ pub type Survey { pub readonly cells: List<Int>, previous: List<Int> }
 // The least slack in a neck that one boat can squeeze through.
 pub const tightest_neck = -2.0
 
-const lattice = 3
+// The cells from one place in a survey to the next.
+pub const lattice = 3
+
 const least_slack = 0.8
 
 pub fn Pasture.new(sea: Seabed, kind: Kind) -> Pasture {
