@@ -32,14 +32,17 @@ pub spec fn carries_on(before: Plain, after: Plain) -> Bool {
 pub data Boat {
   index: Int,  // Its hull's position in the fleet.
   heading: Point,
-  lane: F64 = inmost_lane,  // The slack that it's trying to keep.
+  lane: F64 = inmost_lane,                // The slack that it's trying to keep.
   progress: Point = outline.point(0, 0),  // Its recent steps added up, with the older ones fading.
-  frustration: Int = 0,  // How many steps it has been getting nowhere.
-  shying: Int = 0,  // How many more steps it will spend backing out of a crowd.
-  escape: Point = outline.point(0, 0),  // The way that it shies.
+  steps_frustrated: Int = 0,              // How long it has been getting nowhere.
+  dodge: Dodge? = none,
   milestone: Point = outline.point(0, 0),  // Where it was when it last got a spacing further on.
-  effort: F64 = 0.0,  // How many spacings it has tried to walk since then.
+  spacings_tried: F64 = 0.0,  // How far it would have come since then, if nothing had held it up.
 }
+
+// A spell of shying or of giving way, in which a boat ignores where it wishes to go. Herd.advance
+// says how these rank with its other ways of getting unstuck.
+pub data Dodge { toward: Point, steps_left: Int }
 
 // Where a boat would like to go, at what share of its pace, and how little slack it will accept.
 pub data Wish { toward: Point, haste: F64, bite: Bite, least_slack: F64 = 0.0 }
@@ -52,8 +55,12 @@ const outmost_lane = 18.0
 // A boat on the move hardly stops to eat, so its crossing barely shows on the chart.
 pub const nibble = Bite { crop: 1, rust: 12 }
 
-const patience = 40
-const effort_before_giving_way = 2.5
+const steps_before_shying = 40
+
+// The young back out for a stalled elder before it comes to giving way itself.
+const spacings_before_stalling = 1.5
+const spacings_before_giving_way = 2.5
+
 const foresight = 3.0
 const bearings = 24
 
@@ -105,12 +112,12 @@ pub fn Boat.walk(edit self, edit plain: Plain, pasture: Pasture, wish: Wish) {
   }
 
   from = @place(plain)
-  wanted = if @shying > 0 { @escape } else { wish.toward }
+  wanted = @dodge?.toward else wish.toward
   course = @open_course(plain, pasture, wanted, wish.least_slack)
   @turn_toward(course, 1.3 / F64(pasture.kind.reach))
 
   // A boat that has far to turn does so almost on the spot.
-  haste = if @shying > 0 { 1.0 } else { wish.haste }
+  haste = if @dodge is none { wish.haste } else { 1.0 }
   length = min(pasture.kind.pace * haste * max(@heading.dot(course), 0.1), 0.99)
   for swerve in [0.0, 0.5, -0.5, 1.0, -1.0, 1.6, -1.6] {
     step = @heading.rotate(direction(swerve)) * length * (1.0 - 0.4 * swerve.abs())
@@ -124,9 +131,11 @@ pub fn Boat.walk(edit self, edit plain: Plain, pasture: Pasture, wish: Wish) {
     step.normalize_or_zero().dot(wish.toward) > 0.8 and pasture.slack_at(from) < @lane + 2.5
   bite = if is_at_ease { wish.bite } else { nibble }
   plain.crust.graze(plain.boats, @index, bite_over(step.length(), bite))
+
+  @count_down_dodge()
   @keep_temper(step, pasture.kind.pace * haste, edit plain.rng)
-  @count_effort(@place(plain), pasture.kind, haste)
-  if @effort >= effort_before_giving_way and @shying == 0 {
+  @count_try(@place(plain), pasture.kind, haste)
+  if @spacings_tried >= spacings_before_giving_way and @dodge is none {
     @give_way(plain.boats, pasture.kind, edit plain.rng)
   }
 }
@@ -179,23 +188,33 @@ fn Boat.turn_toward(edit self, course: Point, most: F64) {
   @heading = @heading.rotate(direction(angle.clamp(-most, most))).normalize_or_zero()
 }
 
-// A boat that gets nowhere for long enough shies off in any direction, which breaks up a jam.
-fn Boat.keep_temper(edit self, step: Point, wanted_length: F64, edit rng: random.Rng) {
-  @progress = @progress * 0.9 + step * 0.1
-  @frustration = if @progress.length() < 0.15 * wanted_length { @frustration + 1 } else { 0 }
-  @shying = max(@shying - 1, 0)
-  if @frustration > patience {
-    @frustration = 0
-    @shying = rng.between(15, 45)
-    @escape = direction(tau * rng.float())
+fn Boat.count_down_dodge(edit self) {
+  if edit @dodge is some(dodge) and dodge.steps_left > 1 {
+    dodge.steps_left -= 1
+  } else {
+    @dodge = none
   }
 }
 
-pub fn Boat.count_effort(edit self, at: Point, kind: Kind, haste: F64) {
-  // One that's only creeping along in a queue tires of it too.
-  @effort += kind.pace * max(haste, 0.5) / F64(spacing(kind))
-  if (at - @milestone).length() > F64(spacing(kind)) { (@milestone, @effort) = (at, 0.0) }
+// A boat that gets nowhere for long enough shies off in any direction, which breaks up a jam.
+fn Boat.keep_temper(edit self, step: Point, wanted_length: F64, edit rng: random.Rng) {
+  @progress = @progress * 0.9 + step * 0.1
+  is_getting_nowhere = @progress.length() < 0.15 * wanted_length
+  @steps_frustrated = if is_getting_nowhere { @steps_frustrated + 1 } else { 0 }
+  if @steps_frustrated > steps_before_shying {
+    @steps_frustrated = 0
+    steps_left = rng.between(15, 45)
+    @dodge = Dodge { toward: direction(tau * rng.float()), steps_left }
+  }
 }
+
+pub fn Boat.count_try(edit self, at: Point, kind: Kind, haste: F64) {
+  // One that's only creeping along in a queue tires of it too.
+  @spacings_tried += kind.pace * max(haste, 0.5) / F64(spacing(kind))
+  if (at - @milestone).length() > F64(spacing(kind)) { (@milestone, @spacings_tried) = (at, 0.0) }
+}
+
+pub fn Boat.is_stalled(self) -> Bool { @spacings_tried > spacings_before_stalling }
 
 // Shying is too brief to clear a neck, where two boats would just meet again. So the one that was
 // launched first has the right of way, and the other backs off by a berth's width or two.
@@ -209,7 +228,7 @@ fn Boat.give_way(edit self, boats: Fleet, kind: Kind, edit rng: random.Rng) {
     if is_alongside { away += gap.normalize_or_zero() }
   }
 
-  @escape = away.normalize() else return
+  toward = away.normalize() else return
   steps_per_width = (F64(2 * fleet.berth(kind)) / kind.pace).to_int_clamped()
-  @shying = rng.between(steps_per_width, 2 * steps_per_width)
+  @dodge = Dodge { toward, steps_left: rng.between(steps_per_width, 2 * steps_per_width) }
 }

@@ -76,3 +76,24 @@ test "two boats that meet head on get past each other" {
 
   expect east.place(plain).x > west.place(plain).x
 }
+
+test "shying cuts in on giving way, and giving way waits for a dodge to end" {
+  var plain = empty_plain()
+  _ = launch(edit plain, :skiff, point(11, 0))
+  boat = launch(edit plain, :skiff, point(0, 0))
+  pasture = Pasture(plain.boats.seabed, :skiff)
+  wish = Wish { toward: point(0, 1), haste: 1.0, bite: mouthful }
+  dodge = Dodge { toward: point(0, -1), steps_left: 100 }
+
+  var held_up = Boat { ..boat, milestone: middle, spacings_tried: 3.0, dodge }
+  held_up.walk(edit plain, pasture, wish)
+  expect held_up.dodge == Dodge { ..dodge, steps_left: 99 }
+
+  held_up.dodge = Dodge { ..dodge, steps_left: 1 }
+  held_up.walk(edit plain, pasture, wish)
+  expect held_up.dodge is some(giving_way) and giving_way.toward.x < -0.99
+
+  var at_standstill = Boat { ..boat, steps_frustrated: steps_before_shying, dodge }
+  at_standstill.walk(edit plain, pasture, wish)
+  expect at_standstill.dodge is some(shying) and shying.steps_left <= 45
+}

@@ -1,4 +1,5 @@
 // Gets the boats that have tired of their haunts out of them, and has other boats make way.
+// Herd.advance says how this ranks with the other ways of getting unstuck.
 import ./field
 import ./fleet { Fleet, Hull }
 import ./haunt { Exit }
@@ -99,7 +100,7 @@ fn Departure.course_from(self, at: Point) -> Point {
 // leaving, since in a neck there's no room at the side.
 fn Departure.way_aside(self, other: Hull, boats: Fleet) -> Point? {
   (own, at) = (boats.hulls[@index], other.at.point())
-  nearest = @way.min_by(place => (place - at).length()) else panic("it has a way")
+  nearest = try @way.min_by(place => (place - at).length())
   room = F64(fleet.berth(other.kind) + fleet.berth(own.kind) + passing_room)
   if (nearest - at).length() >= room { return none }
   (aside, ahead) = (at - nearest, at - own.at.point())

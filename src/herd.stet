@@ -123,7 +123,17 @@ fn step_back(at: Point, pasture: Pasture) -> Point {
   at + (pasture.seaward(at) * correction - pasture.alongshore(at))
 }
 
-// Moves each boat by one step.
+// Moves each boat by one step. There are four ways of getting a boat unstuck, and each outranks
+// those below it, as they all outrank leading and following.
+//
+// 1. Departing, in `move_on`. A boat that has kept to one place for years leaves it, and those in
+//    its way make way, even if they're leaving too but tired later. Either ends any dodge.
+// 2. Shying, in `Boat.keep_temper`. A boat that's at a standstill dodges in any direction, even if
+//    it was giving way.
+// 3. Giving way, in `Boat.give_way`. A boat that's long held up dodges away from those beside it
+//    that were launched before it. It starts only if it's not dodging already.
+// 4. Backing out, in `follow`. The young back away from a stalled elder, or else stand aside for
+//    one that's coming at them. That's only a wish, and `Boat.walk` puts a dodge before any wish.
 pub fn Herd.advance(edit self, edit plain: Plain, pasture: Pasture) {
   claim boat.carries_on(old plain, plain)
 
@@ -177,7 +187,7 @@ pub fn Herd.seek_fresh_crust(edit self, plain: Plain, pasture: Pasture, rivals: 
   @bareness = 0.0
 
   // Circling in a small hollow has got it nowhere, but that's no reason to give this journey up.
-  @members[0].boat.effort = 0.0
+  @members[0].boat.spacings_tried = 0.0
 }
 
 // Boats graze in just one direction, so a herd that came to the wrong end of a stretch of fresh
@@ -260,7 +270,7 @@ fn Herd.move_on(edit self, rank: Int, boats: Fleet, edit departures: Departures)
 
   // It drops whatever it was doing, which would only bring it back. But an elder that's just
   // making way goes on with its journey afterward.
-  member.boat.shying = 0
+  member.boat.dodge = none
   if rank == 0 and departures.has(index) { @route.clear() }
 
   // It may be going back along the trail, and keeps its place there so as not to be cut off.
@@ -362,7 +372,7 @@ fn nearest_footstep(trail: [Footstep], at: Point) -> Int {
     else panic("a member is on the trail")
 }
 
-fn Herd.is_elder_stalled(self) -> Bool { @members[0].boat.effort > 1.5 }
+fn Herd.is_elder_stalled(self) -> Bool { @members[0].boat.is_stalled() }
 
 // One that's ahead of the elder is driven along before it. If it only backed straight away, it
 // would come to rest against the far side of a neck, and still be in the way.

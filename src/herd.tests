@@ -1,6 +1,7 @@
 import math { tau }
 import random
 import /test/inspection { JamWatch, StayWatch }
+import ./boat { Dodge }
 import ./crust { Crust }
 import ./fleet { Fleet }
 import ./outline { point }
@@ -98,11 +99,29 @@ test "a follower backs away from an elder that's getting nowhere, and not from o
 
   // The elder means to walk each time, but isn't moved.
   edit elder = herd.members[0].boat
-  for _ in 0..60 { elder.count_effort(elder.place(plain), :skiff, 0.9) }
+  for _ in 0..60 { elder.count_try(elder.place(plain), :skiff, 0.9) }
   expect herd.follow(1, plain, pasture).toward.dot(to_elder.normalize_or_zero()) < -0.99
 
   for _ in 0..200 { herd.advance(edit plain, pasture) }
   expect not herd.is_elder_stalled() and herd.follow(1, plain, pasture).bite == followers_bite
+}
+
+test "a dodge outranks backing out, and departing outranks a dodge" {
+  is_departing = each(false, true)
+  var plain = plain_of(bowl())
+  pasture = Pasture(plain.boats.seabed, :skiff)
+  var herd = pair(edit plain, pasture)
+  start = herd.members[1].boat.place(plain)
+  herd.members[0].boat.spacings_tried = 2.0
+  herd.members[1].boat.dodge = Dodge { toward: point(-1, 0), steps_left: 30 }
+  if is_departing {
+    plain.departures.join(1, haunt.Exit { from: start, distance: 51.0, least_distance: 51.0 })
+  }
+
+  herd.rest = 0
+  for _ in 0..20 { herd.advance(edit plain, pasture) }
+  follower = herd.members[1].boat
+  expect if is_departing { follower.dodge is none } else { follower.heading.x < -0.99 }
 }
 
 test "a follower that's ahead of a stalled elder is driven along, and not just aside" {
