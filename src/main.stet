@@ -1,6 +1,7 @@
 // The command: reads the options, and writes the frames to a folder or to standard output.
 import cli
 import io
+import ./album { Album, FrameCount, LeftoverFrame, LostFolder }
 import ./canvas { Canvas }
 import ./captions { BadCredit, Credit }
 import ./film { Film }
@@ -18,8 +19,6 @@ claim before io.Folder.save(_, _, _, _, _) { io.Folder.lock(shared: false) retur
 // A sea is only ever a story's, and only the frame module's layers put ink on a plate.
 claim never uses seabed.invent except [Story.new]
 claim never uses Canvas.blend except [frame.background, frame.draw]
-
-type FrameCount = Int where it >= 1, "must be at least 1"
 
 const usual_frames = 300
 
@@ -44,63 +43,12 @@ Options is cli.Cli {
   credit as "--credit TEXT"
 }
 
-type LeftoverFrame { name: Text }
-
-table LostFolder | message: LogLine {
-  in_use         | "is in use by another run; wait for it to end, or use another folder"
-  moved          | "was moved while its frames were being written"
-}
-
-// Frames count from 1, and their names sort in order.
-fn frame_name(number: Int, count: FrameCount) -> Text {
-  "plate-{number.zero_pad(max(4, "{count}".size))}.ppm"
-}
-
-// The N of a name such as plate-N.ppm. It may have a sign, and any number of digits.
-fn numeral_in(name: Str) -> Str? {
-  numeral = try name.strip_prefix("plate-")?.strip_suffix(".ppm")
-  digits = numeral.strip_prefix("-") else numeral.trim_prefix("+")
-  if not digits.is_empty() and digits.bytes.all(byte => byte.is_digit()) { numeral } else { none }
-}
-
-// Whether a file is an earlier run's frame that this run wouldn't replace.
-fn is_leftover(name: Str, count: FrameCount) -> Bool {
-  claim if numeral_in(name) is not none and not result {
-    any number in 1..=count { name == frame_name(number, count) }
-  }
-
-  numeral = numeral_in(name) else return false
-  number = numeral.to_int() else return true
-  not (1 <= number <= count and name == frame_name(number, count))
-}
-
-// A folder that's this run's alone, until the album is dropped or the run ends in any way. The lock
-// is on the folder itself, so it adds no file, and holds by whatever path the folder is named.
-type Album { path: Path, folder: io.Folder, lock: io.Lock, count: FrameCount }
-
-fn Album.open(path: Path, count: FrameCount) -> Album {
-  folder = io.Folder.open_or_create(path)
-  lock = folder.lock(wait: 0s) catch io.Error { reason: :busy, .. } { fail LostFolder.in_use }
-  for name in folder.list_names() {
-    if is_leftover(name, count) { fail LeftoverFrame { name } }
-  }
-
-  Album { path, folder, lock, count }
-}
-
-// It saves to the folder that it locked, since the path may have come to name another run's.
-fn Album.save(self, number: Int, ppm: [u8]) {
-  @folder.save(frame_name(number, @count), ppm, durable: false)
-  (some(named), some(own)) = (io.stat(@path), @folder.stat()) else fail LostFolder.moved
-  if not named.is_same_file(own) { fail LostFolder.moved }
-}
-
 fn write_frames(reel: Film, seed: Int, credit: Credit?, folder: Path?) {
-  album = if folder is some(path) { some(Album.open(path, reel.frame_count())) } else { none }
+  out = if folder is some(path) { some(Album.open(path, reel.frame_count())) } else { none }
   var easel = Easel(Story(seed), frame.background(seed, credit))
   reel.play(next => {
     easel.show(next.step, next.view.lens())
-    if album is some(own) { own.save(next.number, easel.ppm) } else { io.write_stdout(easel.ppm) }
+    if out is some(own) { own.save(next.number, easel.ppm) } else { io.write_stdout(easel.ppm) }
   })
 }
 
@@ -110,25 +58,16 @@ fn list_frames(reel: Film) {
   io.with_stdout(add => reel.play(next => add(next.listing())))
 }
 
-// Any other fault of the folder is found when the album is opened.
-fn is_in_use(path: Path) -> Bool {
-  _lock = io.Folder.open_to_read(path).lock(wait: 0s, shared: true) catch e {
-    return e.reason is :busy
-  }
-
-  false
-}
-
 fn chosen_film(options: Options) -> Film {
   claim never uses files except [files.read, io.Folder.lock]
-  claim if options.list { is_in_use never called }
+  claim if options.list { album.refuse_if_in_use never called }
 
   file = options.shots else return :plates(options.frames else usual_frames)
   text = io.reader(file.path()).read_all().utf8_lossy()
 
   // Finding a boat to follow takes seconds, and a folder that's in use is refused at once.
   if not options.list and options.out.path() is some(path) and film.follows_a_boat(text) {
-    if is_in_use(path) { fail LostFolder.in_use }
+    album.refuse_if_in_use(path)
   }
 
   film.from_shots(text, options.seed)
