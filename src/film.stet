@@ -1,28 +1,34 @@
 // Chooses what each frame shows.
 import ./camera { View, grain }
 import ./scout { Paths, Scout }
-import ./shots { Aim, Shot }
+import ./shots { Aim, Script, Shot }
 import ./story
 
 // Frames count from 1, straight through the film.
 pub data Frame { number: Int, step: Int, view: View }
 
-pub type Film =
+// The film that was asked for, before anything is known of its sea.
+pub type Plan =
   | plates(count: Int)  // The whole story, in this many frames.
-  | cut(shots: List<Shot>, paths: Paths)
+  | cut(script: Script)
 
-// Reads a file of shots, for the sea of a seed.
-pub fn from_shots(file: Str, seed: Int) -> Film {
-  var watcher = Scout(seed)
-  list = shots.parse(file, kind => watcher.finds(kind))
-  last_year = list.last_where(shot => shot.aim is :follow(_, _))?.to else 1
-  :cut(list, watcher.watch(story.first_step_of(last_year)))
-}
+// One whose every frame is settled.
+pub type Film = plates(count: Int) | cut(shots: List<Shot>, paths: Paths)
 
-// Whether a file's shots are well formed, and any of them follows a boat. It invents no sea.
-pub fn follows_a_boat(file: Str) -> Bool {
-  list = shots.parse(file, _ => true) catch _ { return false }
-  list.any(shot => shot.aim is :follow(_, _))
+// Whether making the film means running the story ahead, which takes seconds.
+pub fn Plan.needs_scouting(self) -> Bool { self is :cut(script) and script.follows_a_boat() }
+
+// Makes the film for the sea of a seed, or fails if its shots are bad.
+pub fn Plan.film(take self, seed: Int) -> Film {
+  match take self {
+    :plates(count) => :plates(count)
+    :cut(script) => {
+      var watcher = Scout(seed)
+      list = script.accept(kind => watcher.finds(kind))
+      last_year = list.last_where(shot => shot.aim is :follow(_, _))?.to else 1
+      :cut(list, watcher.watch(story.first_step_of(last_year)))
+    }
+  }
 }
 
 pub fn Film.frame_count(self) -> Int {

@@ -4,7 +4,7 @@ import io
 import ./album { Album, FrameCount, LeftoverFrame, LostFolder }
 import ./canvas { Canvas }
 import ./captions { BadCredit, Credit }
-import ./film { Film }
+import ./film { Film, Plan }
 import ./frame { Easel }
 import ./seabed
 import ./shots { BadShot, NoShots }
@@ -58,28 +58,23 @@ fn list_frames(reel: Film) {
   io.with_stdout(add => reel.play(next => add(next.listing())))
 }
 
-fn chosen_film(options: Options) -> Film {
-  claim never uses files except [files.read, io.Folder.lock]
-  claim if options.list { album.refuse_if_in_use never called }
+fn chosen_film(options: Options) -> Plan {
+  claim never uses files except [files.read]
 
   file = options.shots else return :plates(options.frames else usual_frames)
-  text = io.reader(file.path()).read_all().utf8_lossy()
-
-  // Finding a boat to follow takes seconds, and a folder that's in use is refused at once.
-  if not options.list and options.out.path() is some(path) and film.follows_a_boat(text) {
-    album.refuse_if_in_use(path)
-  }
-
-  film.from_shots(text, options.seed)
+  :cut(shots.parse(io.reader(file.path()).read_all().utf8_lossy()))
 }
 
 fn run(options: Options) {
-  claim if options.list { write_frames never called }
+  claim if options.list {
+    write_frames never called and album.refuse_if_in_use never called
+  }
+
+  claim never uses files except [chosen_film, album.refuse_if_in_use, write_frames]
 
   // Every shot has been accepted before anything is written or listed.
-  claim before write_frames(_, _, _, _) { chosen_film returned _ }
-  claim before list_frames(_) { chosen_film returned _ }
-  claim never uses files except [chosen_film, write_frames]
+  claim before write_frames(_, _, _, _) { chosen_film returned _ and Plan.film returned _ }
+  claim before list_frames(_) { chosen_film returned _ and Plan.film returned _ }
 
   // So has a credit, if one was given.
   claim before write_frames(_, _, _, _) {
@@ -94,12 +89,13 @@ fn run(options: Options) {
     none
   }
 
-  reel = chosen_film(options)
-  if options.list {
-    list_frames(reel)
-  } else {
-    write_frames(reel, options.seed, credit, options.out.path())
-  }
+  plan = chosen_film(options)
+  if options.list { return list_frames(plan.film(options.seed)) }
+
+  // The folder isn't made until the shots are accepted, but one that's in use is refused at once.
+  folder = options.out.path()
+  if plan.needs_scouting() and folder is some(path) { album.refuse_if_in_use(path) }
+  write_frames(plan.film(options.seed), options.seed, credit, folder)
 }
 
 fn main() -> u8 {

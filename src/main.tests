@@ -289,7 +289,7 @@ test "a film's frames are saved as they're listed" with scenarios {
     expect run_shots("out", file) == CommandResult {}
     background = frame.background(1960)
     var tale = Story(1960)
-    film.from_shots(file, 1960).play(next => {
+    Plan.cut(shots.parse(file)).film(1960).play(next => {
       var sheet = copy background
       frame.draw(edit sheet, edit tale, next.step, next.view.lens())
       expect read_file_bytes("out/plate-000{next.number}.ppm") == sheet.ppm()
@@ -317,7 +317,7 @@ test "a frame is the same whether it's drawn alone, held, or reached by other sh
   var tale = Story(1960)
   with_tool(() => {
     expect run_shots("out", file) == CommandResult {}
-    film.from_shots(file, 1960).play(next => {
+    Plan.cut(shots.parse(file)).film(1960).play(next => {
       var sheet = copy background
       frame.draw(edit sheet, edit tale, next.step, next.view.lens())
       expect read_file_bytes("out/plate-000{next.number}.ppm") == sheet.ppm()

@@ -12,7 +12,8 @@ pub type Aim =
   | at(x: Int, y: Int, zoom: Zoom)  // The point is on the plain, in cells.
   | follow(kind: Kind, zoom: Zoom)
 
-pub data Shot { frames: Length, from: Year, to: Year, aim: Aim, glides: Bool }
+// Lines count from 1, and include the blank ones and the comments.
+pub data Shot { line: Int, frames: Length, from: Year, to: Year, aim: Aim, glides: Bool }
 
 pub table Fault | message: LogLine {
   wrong_words   | "expected FRAMES FROM TO VIEW [glide]"
@@ -26,15 +27,39 @@ pub table Fault | message: LogLine {
   bad_zoom      | "ZOOM must be a whole number from 1 to 8"
 }
 
-// Lines count from 1, and include the blank ones and the comments.
 pub data BadShot { line: Int, fault: Fault }
 pub data NoShots {}
 
+// A file's shots, as far as its first badly written line. That line isn't refused yet, since an
+// earlier one may follow a kind that the sea doesn't have, and the first fault is the one to name.
+pub type Script { shots: List<Shot>, bad_shot: BadShot? = none }
+  claim every shot in @shots { shot.from <= shot.to }
+  claim every i in 1..@shots.size { @shots[i - 1].to <= @shots[i].from }
+
 const blanks = ascii_set(" \t")
 
-// `lives` says whether the sea has a kind. It's asked line by line, so that the first fault is
-// found.
-pub fn parse(file: Str, lives: fn(Kind) -> Bool) -> List<Shot> {
+pub fn parse(file: Str) -> Script {
+  var shots = List<Shot>()
+  for index, text in file.lines() {
+    words = text.split_in(blanks).filter(word => not word.is_empty())
+    if words.is_empty() or words[0].starts_with("#") { continue }
+    shot = parse_shot(index + 1, words, shots.last()?.to else 1) catch fault {
+      return Script { shots, bad_shot: BadShot { line: index + 1, fault } }
+    }
+
+    shots.push(shot)
+  }
+
+  Script { shots }
+}
+
+// Whether it's well written, and any of its shots follows a boat.
+pub fn Script.follows_a_boat(self) -> Bool {
+  @bad_shot is none and @shots.any(shot => shot.aim is :follow(_, _))
+}
+
+// Returns the shots, or fails with the first fault. `lives` says whether the sea has a kind.
+pub fn Script.accept(take self, lives: fn(Kind) -> Bool) -> List<Shot> {
   claim if succeeds { result.size > 0 }
   claim if succeeds {
     every shot in result { shot.from <= shot.to }
@@ -44,26 +69,18 @@ pub fn parse(file: Str, lives: fn(Kind) -> Bool) -> List<Shot> {
     every i in 1..result.size { result[i - 1].to <= result[i].from }
   }
 
-  var shots = List<Shot>()
-  for index, text in file.lines() {
-    words = text.split_in(blanks).filter(word => not word.is_empty())
-    if words.is_empty() or words[0].starts_with("#") { continue }
-    shot = parse_shot(words, shots.last()?.to else 1) catch fault {
-      fail BadShot { line: index + 1, fault }
-    }
-
+  for shot in @shots {
     if shot.aim is :follow(kind, _) and not lives(kind) {
-      fail BadShot { line: index + 1, fault: :absent_kind }
+      fail BadShot { line: shot.line, fault: :absent_kind }
     }
-
-    shots.push(shot)
   }
 
-  if shots.is_empty() { fail NoShots {} }
-  shots
+  if @bad_shot is some(bad) { fail bad }
+  if @shots.is_empty() { fail NoShots {} }
+  @shots
 }
 
-fn parse_shot(words: [Str], earliest: Year) -> Shot {
+fn parse_shot(line: Int, words: [Str], earliest: Year) -> Shot {
   claim if succeeds { earliest <= result.from <= result.to }
 
   if words.size < 4 { fail Fault.wrong_words }
@@ -73,7 +90,7 @@ fn parse_shot(words: [Str], earliest: Year) -> Shot {
   if not (earliest <= from <= to) { fail Fault.runs_backward }
   glides = words[words.size - 1] == "glide"
   aim = parse_aim(if glides { words[3..words.size - 1] } else { words[3..] })
-  Shot { frames, from, to, aim, glides }
+  Shot { line, frames, from, to, aim, glides }
 }
 
 fn parse_aim(words: [Str]) -> Aim {

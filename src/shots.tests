@@ -1,5 +1,7 @@
+fn accepted(file: Str, lives: fn(Kind) -> Bool) -> List<Shot> { parse(file).accept(lives) }
+
 fn fault_in(line: Str) -> Fault? {
-  _ = parse(line, kind => kind != :mother_ship) catch BadShot(bad) { return bad.fault }
+  _ = accepted(line, kind => kind != :mother_ship) catch BadShot(bad) { return bad.fault }
   none
 }
 
@@ -44,20 +46,20 @@ test fault_in {
 }
 
 test "years may be held or skipped, and the first bad line is named" {
-  expect parse(
+  expect accepted(
     "\u{feff}#a\r\n2 1 5 whole\r\n \t\r\n  # b\r\n3 5 5 whole\r\n4 9 60 whole",
     _ => true,
   ).map(shot => (shot.frames, shot.from, shot.to)) == [(2, 1, 5), (3, 5, 5), (4, 9, 60)]
-  expect parse("# a\n2 1 20 whole\n\n2 19 30 whole\nnonsense\n", _ => true) fails BadShot {
+  expect accepted("# a\n2 1 20 whole\n\n2 19 30 whole\nnonsense\n", _ => true) fails BadShot {
     line: 4,
     fault: :runs_backward,
   }
 }
 
-expect parse(each("", "\n \n", "# 1 1 1 whole\n"), _ => true) fails NoShots {}
+expect accepted(each("", "\n \n", "# 1 1 1 whole\n"), _ => true) fails NoShots {}
 
 test "a kind that doesn't live in the sea is found before a later line's fault" {
-  expect parse("1 1 1 whole\n1 1 1 follow mother 1\nnonsense\n", _ => false) fails BadShot {
+  expect accepted("1 1 1 whole\n1 1 1 follow mother 1\nnonsense\n", _ => false) fails BadShot {
     line: 2,
     fault: :absent_kind,
   }
@@ -66,3 +68,7 @@ test "a kind that doesn't live in the sea is found before a later line's fault" 
 expect ["skiff", "launch", "seiner", "common", "sturgeon", "mother"].filter_map(
   word => kind_named(word)
 ) == Kind.all
+
+// A badly written shot is reported before a folder that's in use, so the folder isn't tried.
+expect parse("1 1 1 whole\n1 1 1 follow skiff 8\n").follows_a_boat()
+expect not parse(each("1 1 1 whole\n", "1 1 1 follow skiff 8\nnonsense\n")).follows_a_boat()
