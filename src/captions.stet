@@ -8,6 +8,12 @@ import ./story { last_step }
 
 const small = Style { color: faded_ink, size: 12.0, tracking: 0.3 }
 
+// The baselines of the lines above and below the plain.
+const title_line = 62.0
+const subtitle_line = 93.0
+const chapter_line = 1012.0
+const foot_line = 1046.0
+
 // A line of the user's own, for the foot of the plate. Only `read_credit` makes one.
 pub type Credit { text: Text }
 
@@ -52,20 +58,29 @@ pub fn draw_standing(edit sheet: Canvas, seed: Int, credit: Credit? = none) {
   claim if credit is not none { write(text: "This seabed is imagined.") called }
 
   title = Style { color: ink, size: 30.0, tracking: 8.0 }
-  write(edit sheet, "HERDS OF THE FORMER SEA", centered(62.0), title)
+  write(edit sheet, "HERDS OF THE FORMER SEA", centered(title_line), title)
   subtitle = Style { color: faded_ink, size: 14.0, is_italic: true, tracking: 0.6 }
-  write(edit sheet, "The trawlers of the salt plain, and their range", centered(93.0), subtitle)
-  write(edit sheet, credit?.text else provenance(seed), centered(1046.0), small)
+  write(
+    edit sheet,
+    "The trawlers of the salt plain, and their range",
+    centered(subtitle_line),
+    subtitle,
+  )
+  write(edit sheet, credit?.text else provenance(seed), centered(foot_line), small)
 
   // A credit might say anything, so the plate says at its head that the seabed is imagined.
-  if credit is not none {
-    write(edit sheet, "This seabed is imagined.", point(1510, 93), small)
-  }
+  if credit is not none { draw_note(edit sheet, "This seabed is imagined.") }
+}
+
+// Sets small print in line with the subtitle, to end just short of the plain's right edge.
+fn draw_note(edit sheet: Canvas, text: Str) {
+  end = F64(plate.opening.right - 3)
+  write(edit sheet, text, point(end - lettering.width_of(text, small) / 2.0, subtitle_line), small)
 }
 
 pub fn draw_chapter(edit sheet: Canvas, step: Int) {
   line = "Year {story.year_of(step)}.   {chapter(step)}"
-  write(edit sheet, line, centered(1012.0), Style { color: ink, size: 17.0, is_italic: true })
+  write(edit sheet, line, centered(chapter_line), Style { color: ink, size: 17.0, is_italic: true })
 }
 
 expect provenance(-5).starts_with("This seabed is imagined, from seed -5.")

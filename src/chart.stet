@@ -1,17 +1,15 @@
-// Draws what lies on the plain. It's given the marks and the boats, and never the seabed.
+// Draws what stands on the plain, which is the shrubs and the boats. It's never given the seabed.
 import math { pi }
 import shading
 import ./canvas { Canvas, Pen, color, round_pen, ruled }
-import ./crust { Crust }
 import ./decks
 import ./field
 import ./fleet { Hull }
 import ./lens { Lens }
 import ./outline { Outline, Point, point }
-import ./plate { ink }
+import ./plate { bare_bed, ink }
 import ./saxaul { Shrub }
 import ./species
-import ./trails { bare_bed }
 
 pub data Sighting { hull: Hull, heading: Point }
 
@@ -32,22 +30,6 @@ const boom: Outline = outline.parse("0.1,0 0.7,0")
 
 // For a shrub whose root is at the origin, and whose tallest bough is 1 long.
 const hummock: Outline = outline.parse("-0.5,0.08 ~0,-0.26 0.5,0.08 ~0,0.22 -0.5,0.08")
-
-pub fn draw_trails(edit sheet: Canvas, marks: Crust) {
-  // Ink goes only on a pixel whose own patch of salt has been marked.
-  claim before Canvas.blend(_, x, y, _, _) {
-    field.has(x - plate.plain_left, y - plate.plain_top)
-      and marks.patches[(y - plate.plain_top) * field.width + x - plate.plain_left]
-        != crust.Patch {}
-  }
-
-  for cell, patch in marks.patches {
-    if patch.cropped == 0 and patch.rust == 0 { continue }
-    (x, y) = (plate.plain_left + cell % field.width, plate.plain_top + cell / field.width)
-    sheet.blend(x, y, bare_bed, trails.bareness(patch))
-    sheet.blend(x, y, color(species.rust(patch.kind)), trails.stain(patch))
-  }
-}
 
 pub fn draw_shrubs(edit sheet: Canvas, shrubs: [Shrub], step: Int, view: Lens) {
   closeness = view.detail(1.5, 5.0)
@@ -176,8 +158,7 @@ fn draw_deck(edit sheet: Canvas, boat: Sighting, view: Lens, opacity: F64) {
   // The opacity of lines that are too close to tell apart farther off.
   fine = view.detail(2.5, 5.0)
 
-  // The three dark decks are bleached, so that the lines on it can be seen.
-  bleach = 0.15 * F64(max(Int(boat.hull.kind) - 2, 0))
+  bleach = 0.15 * F64(decks.coats_of_bleach(boat.hull.kind))
   planks = placed(inside_bulwarks, boat, view)
   sheet.stroke(placed(rail, boat, view), round_pen(cabin, 0.7, 0.55 * fine))
   sheet.shade(planks, cabin, p => opacity * (bleach + 0.3 * weathering(aboard(p, boat, view))))

@@ -55,12 +55,6 @@ test "a close boat has its kind's rust, and sharp lines all along its deck" {
 
 expect (deck + wheelhouse + boom).all(run => run.all(p => p.length() <= 1.0))
 
-test "ungrazed salt shows nothing" {
-  var sheet = Canvas(plate.width, plate.height, white)
-  draw_trails(edit sheet, Crust())
-  expect sheet.ppm() == Canvas(plate.width, plate.height, white).ppm()
-}
-
 // A color's place in CIELAB, where a distance of 2 or 3 can just be seen. x is its lightness.
 fn as_seen(paint: Color) -> vectors.Vec3<F64> {
   [r, g, b] = [paint.red, paint.green, paint.blue].map(level => {

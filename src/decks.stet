@@ -15,6 +15,14 @@ pub data Plan {
 
 pub const plans: List<Plan> = Kind.all.map(kind => plan(kind))
 
+// The darker that a kind's rust is, the more its deck is bleached, so that its lines can be seen.
+pub table coats_of_bleach(kind: Kind) -> Int {
+  :skiff or :launch or :seiner => 0
+  :side_trawler                => 1
+  :stern_trawler               => 2
+  :mother_ship                 => 3
+}
+
 fn shape(notation: Str) -> Outline { outline.moved(outline.parse(notation), p => p / 100.0) }
 
 fn plan(kind: Kind) -> Plan {

@@ -26,7 +26,7 @@ pub fn background(seed: Int, credit: Credit? = none) -> Canvas {
 }
 
 spec fn is_masked() -> Bool {
-  last Canvas.mask(_, window) returned _ and window == lens.opening
+  last Canvas.mask(_, window) returned _ and window == plate.opening
 }
 
 // Runs the story on as far as a step, and draws a view of it over the background.
@@ -39,11 +39,11 @@ pub fn draw(edit sheet: Canvas, edit tale: Story, step: Int, view: Lens) {
 
   // Each layer is drawn once, from the story as it then stands.
   claim captions.draw_chapter.calls.size == 1
-  claim chart.draw_trails.calls.size == if view.is_whole() { 1 } else { 0 }
+  claim trails.draw_whole.calls.size == if view.is_whole() { 1 } else { 0 }
   claim trails.draw_close.calls.size == if view.is_whole() { 0 } else { 1 }
   claim chart.draw_shrubs.calls.size == 1 and chart.draw_boats.calls.size == 1
   claim every captions.draw_chapter(_, shown) returned _ { shown == tale.step }
-  claim every chart.draw_trails(_, marks) returned _ { identical(marks, tale.plain.crust) }
+  claim every trails.draw_whole(_, marks) returned _ { identical(marks, tale.plain.crust) }
   claim every trails.draw_close(_, marks, _) returned _ { identical(marks, tale.plain.crust) }
   claim every chart.draw_shrubs(_, shrubs, shown, _) returned _ {
     identical(shrubs, tale.grove.shrubs) and shown == tale.step
@@ -68,7 +68,7 @@ pub fn draw(edit sheet: Canvas, edit tale: Story, step: Int, view: Lens) {
   claim never uses Canvas.blend except [
     captions.draw_chapter,
     salt.draw_close,
-    chart.draw_trails,
+    trails.draw_whole,
     trails.draw_close,
     chart.draw_shrubs,
     chart.draw_boats,
@@ -77,9 +77,9 @@ pub fn draw(edit sheet: Canvas, edit tale: Story, step: Int, view: Lens) {
 
   tale.advance_to(step)
   captions.draw_chapter(edit sheet, tale.step)
-  sheet.mask(lens.opening)
+  sheet.mask(plate.opening)
   if view.is_whole() {
-    chart.draw_trails(edit sheet, tale.plain.crust)
+    trails.draw_whole(edit sheet, tale.plain.crust)
   } else {
     salt.draw_close(edit sheet, view)
     trails.draw_close(edit sheet, tale.plain.crust, view)

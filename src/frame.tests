@@ -183,8 +183,8 @@ fn check_close_salt(sheet: Canvas, tale: Story, view: Lens) {
   to_ink = field.distances(cell => is_inked[cell])
   var bare = copy sheet, seen = 0
   salt.draw_close(edit bare, view)
-  for y in lens.opening.top..lens.opening.bottom {
-    for x in lens.opening.left..lens.opening.right {
+  for y in plate.opening.top..plate.opening.bottom {
+    for x in plate.opening.left..plate.opening.right {
       if tale.step < story.last_step { expect not is_blue(sheet.pixel(x, y)) }
       if to_ink[field.cell_at(view.ground_at(x, y))] < 3.0 { continue }
       expect sheet.pixel(x, y) == bare.pixel(x, y)

@@ -1,5 +1,4 @@
 // Magnifies a part of the plain, so that it fills the plate's border.
-import ./canvas { Window }
 import ./field
 import ./outline { Point, point }
 import ./plate { plain_left, plain_top }
@@ -8,14 +7,6 @@ import ./plate { plain_left, plain_top }
 pub data Lens { corner: Point, zoom: F64 }
 
 pub const whole = Lens { corner: point(0, 0), zoom: 1.0 }
-
-// The pixels inside the border.
-pub const opening = Window {
-  left: plain_left,
-  top: plain_top,
-  right: plain_left + field.width,
-  bottom: plain_top + field.height,
-}
 
 pub fn Lens.is_whole(self) -> Bool { @zoom == 1.0 }
 

@@ -1,6 +1,6 @@
 // Lays out a plate of the field guide.
 import shading
-import ./canvas { Canvas, Color, color, round_pen }
+import ./canvas { Canvas, Color, Window, color, round_pen }
 import ./field
 import ./outline { Point, point }
 
@@ -11,13 +11,22 @@ pub const height = 1080
 pub const plain_left = (width - field.width) / 2
 pub const plain_top = 122
 
+// The pixels inside the border. There's one for each cell of the plain.
+pub const opening = Window {
+  left: plain_left,
+  top: plain_top,
+  right: plain_left + field.width,
+  bottom: plain_top + field.height,
+}
+
 const paper = color(0xefe6d2)
 pub const ink = color(0x2e2620)
 pub const faded_ink = color(0x54463a)
+pub const bare_bed = color(0xd9c7a2)  // What shows where the salt is cropped.
 const salt = color(0xfdfcf8)
 const salt_shadow = color(0xb9b4a8)
 
-// All that stays the same from one frame to the next.
+// The paper, with the bare salt and its border, and no words or portraits.
 pub fn blank() -> Canvas {
   var sheet = Canvas(width, height, paper)
   for y in 0..height {
@@ -34,10 +43,15 @@ pub fn blank() -> Canvas {
 
 pub fn on_plate(p: Point) -> Point { p + point(F64(plain_left), F64(plain_top)) }
 
+// The pixel that shows a cell in a whole view. A close view numbers its pixels in the same way.
+pub fn pixel_of(cell: Int) -> (Int, Int) {
+  (plain_left + cell % field.width, plain_top + cell / field.width)
+}
+
 // The salt is the same for every seed, so it can give nothing of the seabed away.
 fn draw_salt(edit sheet: Canvas) {
   for cell in 0..field.area {
-    (x, y) = (plain_left + cell % field.width, plain_top + cell / field.width)
+    (x, y) = pixel_of(cell)
     drift = drift_at(field.center(cell))
     crack = crack_at(field.center(cell), drift, 1.0)
     stipple = if has_speck(cell, drift) { 0.3 } else { 0.0 }

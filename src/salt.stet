@@ -4,7 +4,7 @@ import parallel
 import shading
 import ./canvas { Canvas }
 import ./field
-import ./lens { Lens, opening }
+import ./lens { Lens }
 import ./outline { Point, point }
 import ./plate
 
@@ -14,11 +14,12 @@ const slab_size = 11.0
 // Replaces the salt of the whole plain with that of a closer view.
 pub fn draw_close(edit sheet: Canvas, view: Lens) {
   shadows = parallel.filled_by(field.area, i => {
-    shadow_at(view.ground_at(opening.left + i % field.width, opening.top + i / field.width), view)
+    (x, y) = plate.pixel_of(i)
+    shadow_at(view.ground_at(x, y), view)
   })
 
   for i, shadow in shadows {
-    (x, y) = (opening.left + i % field.width, opening.top + i / field.width)
+    (x, y) = plate.pixel_of(i)
     sheet.blend(x, y, plate.salt_in(shadow), 1.0)
   }
 }

@@ -14,7 +14,7 @@ test "close salt is white with fine lines, and fills just the border" {
   for y in 0..plate.height {
     for x in 0..plate.width {
       pixel = sheet.pixel(x, y)
-      expect (pixel != black) == field.has(x - opening.left, y - opening.top)
+      expect (pixel != black) == field.has(x - plate.plain_left, y - plate.plain_top)
       if pixel == black or pixel.red > 240 { continue }
       lined += 1
 

@@ -22,7 +22,7 @@ pub fn draw(edit sheet: Canvas, seabed: Seabed, view: Lens) {
 
 fn draw_whole(edit sheet: Canvas, seabed: Seabed, wetness: [F64]) {
   for cell, wet in wetness {
-    (x, y) = (plate.plain_left + cell % field.width, plate.plain_top + cell / field.width)
+    (x, y) = plate.pixel_of(cell)
     smooth = 1.25 - (wet - 0.5).abs() * 3.4
 
     // The blur that smooths the line would lose a small island, or the tip of a spit.
@@ -122,7 +122,7 @@ test "a close view's line is as thin, and goes around the smallest island too" {
 
   white = color(0xffffff)
   var sheet = Canvas(plate.width, plate.height, white)
-  sheet.mask(lens.opening)
+  sheet.mask(plate.opening)
   draw(edit sheet, Seabed { depths }, view)
 
   coast = view.on_plate(outline.point(100, 0)).x.to_int_clamped()
@@ -133,7 +133,7 @@ test "a close view's line is as thin, and goes around the smallest island too" {
       if (view.ground_at(x, y) - field.center(islet)).length() < 1.0 {
         if Int(pixel.blue) > Int(pixel.red) + 40 { on_islet += 1 }
       } else {
-        is_line = coast - 1 <= x <= coast and lens.opening.top <= y < lens.opening.bottom
+        is_line = coast - 1 <= x <= coast and plate.opening.top <= y < plate.opening.bottom
         expect pixel == if is_line { blue } else { white }
       }
     }

@@ -1,13 +1,13 @@
-// The trails, seen closely. Like the chart, it's given the marks, and never the seabed.
+// Draws the trails, as washes in a whole view and as engraved lines in a close one. It's given the
+// marks, and never the seabed.
 import parallel
 import ./canvas { Canvas, Color, color, ruled }
 import ./crust { Crust, Patch }
 import ./field
-import ./lens { Lens, opening }
+import ./lens { Lens }
 import ./outline { Point, point }
+import ./plate { bare_bed }
 import ./species
-
-pub const bare_bed = color(0xd9c7a2)
 
 // The engraved lines are this many cells apart. They're fixed to the ground, and move with it.
 // Near 0.707 they would fall in step with the cells' diagonals, and flicker.
@@ -26,23 +26,41 @@ data Sample {
 data Inking { bed: F64, rust: F64, paint: Color }
 
 // The opacities that a patch gives the bare bed and its rust.
-pub fn bareness(patch: Patch) -> F64 { 0.75 * (F64(patch.cropped) / F64(crust.thickness)).sqrt() }
-pub fn stain(patch: Patch) -> F64 { F64(patch.rust) / F64(patch.rust + 170) }
+fn bareness(patch: Patch) -> F64 { 0.75 * (F64(patch.cropped) / F64(crust.thickness)).sqrt() }
+fn stain(patch: Patch) -> F64 { F64(patch.rust) / F64(patch.rust + 170) }
+
+pub fn draw_whole(edit sheet: Canvas, marks: Crust) {
+  // Ink goes only on a pixel whose own patch of salt has been marked.
+  claim before Canvas.blend(_, x, y, _, _) {
+    field.has(x - plate.plain_left, y - plate.plain_top)
+      and marks.patches[(y - plate.plain_top) * field.width + x - plate.plain_left]
+        != crust.Patch {}
+  }
+
+  for cell, patch in marks.patches {
+    if patch.cropped == 0 and patch.rust == 0 { continue }
+    (x, y) = plate.pixel_of(cell)
+    sheet.blend(x, y, bare_bed, bareness(patch))
+    sheet.blend(x, y, color(species.rust(patch.kind)), stain(patch))
+  }
+}
 
 pub fn draw_close(edit sheet: Canvas, marks: Crust, view: Lens) {
   // Ink goes only inside the border, and where one of the 16 nearest patches has been marked.
   claim before Canvas.blend(_, x, y, _, _) {
-    field.has(x - opening.left, y - opening.top) and is_near_mark(marks, view.ground_at(x, y))
+    field.has(x - plate.plain_left, y - plate.plain_top)
+      and is_near_mark(marks, view.ground_at(x, y))
   }
 
   inkings = parallel.filled_by(field.area, i => {
-    at = view.ground_at(opening.left + i % field.width, opening.top + i / field.width)
+    (x, y) = plate.pixel_of(i)
+    at = view.ground_at(x, y)
     if is_near_mark(marks, at) { some(engrave(sample(marks, at, view), at, view)) } else { none }
   })
 
   for i, inking in inkings {
     some(ink) = inking else continue
-    (x, y) = (opening.left + i % field.width, opening.top + i / field.width)
+    (x, y) = plate.pixel_of(i)
     sheet.blend(x, y, bare_bed, ink.bed)
     sheet.blend(x, y, ink.paint, ink.rust)
   }

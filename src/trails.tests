@@ -1,6 +1,5 @@
-import ./chart
 import ./fleet { Fleet, Hull }
-import ./plate
+import ./plate { opening }
 import ./species { Kind }
 import ./test_seas { middle }
 
@@ -26,6 +25,12 @@ fn seen_through(marks: Crust, view: Lens) -> Canvas {
 }
 
 fn on_middle(zoom: F64) -> Lens { Lens { corner: middle - middle / zoom, zoom } }
+
+test "ungrazed salt shows nothing" {
+  var sheet = Canvas(plate.width, plate.height, white)
+  draw_whole(edit sheet, Crust())
+  expect sheet.ppm() == Canvas(plate.width, plate.height, white).ppm()
+}
 
 test "a close trail is in its kind's rust, and only where the boat has been" {
   set_time_limit(120s)
@@ -59,9 +64,9 @@ test "a close trail shows nothing of the grid of cells" {
   expect changes.all(a => a > 0 and changes.all(b => a * 10 < b * 12))
 }
 
-test "from as far off as the whole plain, the trails are the chart's own" {
+test "from as far off as the whole plain, close trails are the whole view's own" {
   marks = one_trail(:launch)
-  var chart_sheet = Canvas(plate.width, plate.height, white)
-  chart.draw_trails(edit chart_sheet, marks)
-  expect seen_through(marks, lens.whole).ppm() == chart_sheet.ppm()
+  var whole = Canvas(plate.width, plate.height, white)
+  draw_whole(edit whole, marks)
+  expect seen_through(marks, lens.whole).ppm() == whole.ppm()
 }
