@@ -1,13 +1,9 @@
 import ./fleet { Hull }
 import ./outline { point }
 import ./species { Kind }
-import ./test_seas { bowl, distance_from_middle, middle, round_sea }
+import ./test_seas { bowl, distance_from_middle, middle, plain_of, round_sea }
 
 const mouthful = Bite { crop: 40, rust: 40 }
-
-fn empty_plain() -> Plain {
-  Plain { boats: Fleet(bowl()), crust: Crust(), rng: random.new(1) }
-}
 
 fn launch(edit plain: Plain, kind: Kind, offset: Point) -> Boat {
   expect plain.boats.launch(Hull { kind, at: fleet.spot_near(middle + offset) })
@@ -20,7 +16,7 @@ fn graze(edit boat: Boat, edit plain: Plain, pasture: Pasture) {
 }
 
 test "a boat leaves the deeps for the ground that just clears its keel, and circles there" {
-  var plain = empty_plain(), boat = launch(edit plain, :seiner, point(20, 0))
+  var plain = plain_of(bowl()), boat = launch(edit plain, :seiner, point(20, 0))
   pasture = Pasture(plain.boats.seabed, :seiner)
   for _ in 0..400 { graze(edit boat, edit plain, pasture) }
 
@@ -38,7 +34,7 @@ test "a boat leaves the deeps for the ground that just clears its keel, and circ
 
 test "a daring boat grazes farther out than a timid one, but not much" {
   radii = [20.0, 100.0].map(daring => {
-    var plain = empty_plain(), boat = launch(edit plain, :seiner, point(138, 0))
+    var plain = plain_of(bowl()), boat = launch(edit plain, :seiner, point(138, 0))
     pasture = Pasture(plain.boats.seabed, :seiner)
     for _ in 0..3000 {
       boat.choose_lane(plain, pasture, daring)
@@ -53,7 +49,7 @@ test "a daring boat grazes farther out than a timid one, but not much" {
 
 test "on a flat bed, even a daring boat keeps near its contour" {
   flat = round_sea(radius => if radius < 200.0 { 300.0 } else { 0.0 })
-  var plain = Plain { boats: Fleet(flat), crust: Crust(), rng: random.new(1) }
+  var plain = plain_of(flat)
   var boat = launch(edit plain, :seiner, point(188, 0))
   pasture = Pasture(plain.boats.seabed, :seiner)
   for _ in 0..2000 {
@@ -64,7 +60,7 @@ test "on a flat bed, even a daring boat keeps near its contour" {
 }
 
 test "two boats that meet head on get past each other" {
-  var plain = empty_plain()
+  var plain = plain_of(bowl())
   var east = launch(edit plain, :skiff, point(-30, 0))
   var west = launch(edit plain, :skiff, point(30, 0))
   pasture = Pasture(plain.boats.seabed, :skiff)
@@ -78,7 +74,7 @@ test "two boats that meet head on get past each other" {
 }
 
 test "shying cuts in on giving way, and giving way waits for a dodge to end" {
-  var plain = empty_plain()
+  var plain = plain_of(bowl())
   _ = launch(edit plain, :skiff, point(11, 0))
   boat = launch(edit plain, :skiff, point(0, 0))
   pasture = Pasture(plain.boats.seabed, :skiff)

@@ -1,4 +1,5 @@
-const white = color(0xffffff)
+import ./test_sheets { white }
+
 const black = color(0x000000)
 
 // Shows a picture as rows of "#" for ink, "+" for part of it, and "." for none.

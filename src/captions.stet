@@ -82,26 +82,3 @@ pub fn draw_chapter(edit sheet: Canvas, step: Int) {
   line = "Year {story.year_of(step)}.   {chapter(step)}"
   write(edit sheet, line, centered(chapter_line), Style { color: ink, size: 17.0, is_italic: true })
 }
-
-expect provenance(-5).starts_with("This seabed is imagined, from seed -5.")
-expect chapter(last_step).contains("blue") and not chapter(last_step - 1).contains("blue")
-
-test "the plate says in ink where the seabed came from" {
-  white = canvas.color(0xffffff)
-  var sheet = Canvas(plate.width, plate.height, white), expected = copy sheet
-  draw_standing(edit sheet, 7)
-  write(edit expected, provenance(7), centered(1046.0), small)
-  foot = plate.width * 50 * 3
-  expect sheet.ppm().last_items(foot) == expected.ppm().last_items(foot)
-  expect sheet.ppm().last_items(foot).count(byte => byte < 160) > 3000
-}
-
-test "every caption can be lettered, and fits under the plain" {
-  white = canvas.color(0xffffff)
-  var sheet = Canvas(plate.width, plate.height, white)
-  draw_standing(edit sheet, Int.min_value())
-  for step in 0..=last_step by last_step / 20 { draw_chapter(edit sheet, step) }
-  for y in 0..plate.height {
-    expect every x in 0..plate.plain_left { sheet.pixel(x, y) == white }
-  }
-}

@@ -1,3 +1,26 @@
+import ./test_sheets { white, white_sheet }
+
+expect provenance(-5).starts_with("This seabed is imagined, from seed -5.")
+expect chapter(last_step).contains("blue") and not chapter(last_step - 1).contains("blue")
+
+test "the plate says in ink where the seabed came from" {
+  var sheet = white_sheet(), expected = copy sheet
+  draw_standing(edit sheet, 7)
+  write(edit expected, provenance(7), centered(1046.0), small)
+  foot = plate.width * 50 * 3
+  expect sheet.ppm().last_items(foot) == expected.ppm().last_items(foot)
+  expect sheet.ppm().last_items(foot).count(byte => byte < 160) > 3000
+}
+
+test "every caption can be lettered, and fits under the plain" {
+  var sheet = white_sheet()
+  draw_standing(edit sheet, Int.min_value())
+  for step in 0..=last_step by last_step / 20 { draw_chapter(edit sheet, step) }
+  for y in 0..plate.height {
+    expect every x in 0..plate.plain_left { sheet.pixel(x, y) == white }
+  }
+}
+
 const allowed = "ABCDEFGHIJKLMNOPQRSTUVWXYZabcdefghijklmnopqrstuvwxyz0123456789 .,:-'()"
 
 expect read_credit("  Made  by me ").text == "Made  by me"
@@ -29,10 +52,8 @@ test "a credit may be as wide as the plain, and no wider" {
   expect read_credit("{too_wide}!") fails :bad_character
 }
 
-const paper = canvas.color(0xffffff)
-
 fn standing(credit: Credit?) -> Canvas {
-  var sheet = Canvas(plate.width, plate.height, paper)
+  var sheet = white_sheet()
   draw_standing(edit sheet, 7, credit)
   sheet
 }
@@ -40,7 +61,7 @@ fn standing(credit: Credit?) -> Canvas {
 // What a plate has without a credit, less its small print.
 fn titles() -> Canvas {
   var sheet = standing(none)
-  sheet.fill(outline.rectangle(point(0, 1030), point(1920, 1080)), paper)
+  sheet.fill(outline.rectangle(point(0, 1030), point(1920, 1080)), white)
   sheet
 }
 

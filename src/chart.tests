@@ -1,8 +1,7 @@
 import vectors
 import ./canvas { Color }
 import ./species { Kind }
-
-const white = color(0xffffff)
+import ./test_sheets { white }
 
 // The proofs are about berths, so the drawing has to stay inside them.
 test "a hull is drawn inside its berth, whichever way it points, and at any zoom" {

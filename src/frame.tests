@@ -5,6 +5,7 @@ import ./field
 import ./fleet { Hull }
 import ./outline { Point, point }
 import ./species
+import ./test_sheets { white, white_sheet }
 
 const seed = 1960
 const count = 300
@@ -43,7 +44,7 @@ fn is_rusty(pixel: Color, kind: species.Kind) -> Bool {
   redness = if kind is :mother_ship { 10 } else { 20 }
   Int(pixel.red) > Int(pixel.blue) + redness
     and pixel.red > pixel.green
-    and pixel.blue < color(0xffffff).mix(color(species.rust(kind)), 0.35).blue
+    and pixel.blue < white.mix(color(species.rust(kind)), 0.35).blue
 }
 
 fn is_nearly(a: Color, b: Color) -> Bool {
@@ -279,8 +280,7 @@ fn widest_credit(letter: Char) -> Credit {
 
 test "a credit and its note keep clear of the border and of all other lettering" {
   set_time_limit(120s)
-  white = color(0xffffff)
-  var others = Canvas(plate.width, plate.height, white), credits = copy others
+  var others = white_sheet(), credits = copy others
   margin.draw(edit others)
   for step in 0..=story.last_step by 75 { captions.draw_chapter(edit others, step) }
 

@@ -1,18 +1,11 @@
 import math { tau }
-import random
 import /test/inspection { JamWatch, StayWatch }
 import ./boat { Dodge }
-import ./crust { Crust }
-import ./fleet { Fleet }
 import ./outline { point }
 import ./seabed { Seabed }
 import ./test_seas {
-  blind_creeks, bowl, distance_from_middle, hollows, hourglass_count, hourglasses, middle,
-  middle_of_hollow, middle_of_hourglass, round_sea, two_pools,
-}
-
-fn plain_of(sea: Seabed) -> Plain {
-  Plain { boats: Fleet(sea), crust: Crust(), rng: random.new(1) }
+  blind_creeks, bowl, distance_from_middle, hollows, hourglasses, middle, middle_of_hollow,
+  middle_of_tile, plain_of, round_sea, tile_count, tile_of, two_pools,
 }
 
 test "each basin gets a herd, though there's no way between them" {
@@ -203,9 +196,9 @@ test "herds that meet in a neck of any width get past each other" {
   var plain = plain_of(hourglasses(F64(4 * fleet.berth(kind)), 0.4)), herds = List<Herd>()
   pasture = Pasture(plain.boats.seabed, kind)
   grazing = pasture.grazing()
-  for number in 0..hourglass_count {
+  for number in 0..tile_count {
     for side in [-1.0, 1.0] {
-      place = middle_of_hourglass(number) + point(-40, 40) * side
+      place = middle_of_tile(number) + point(-40, 40) * side
       herds.push(herd_near(edit plain, pasture, grazing, place))
     }
   }
@@ -217,7 +210,8 @@ test "herds that meet in a neck of any width get past each other" {
     jams.look(plain.boats.hulls, step)
     if step % 10 == 0 { stays.look(plain.boats.hulls, step) }
     for index, hull in plain.boats.hulls {
-      from_neck = hull.at.point().x.floor_mod(320.0) - 160.0
+      at = hull.at.point()
+      from_neck = at.x - middle_of_tile(tile_of(field.cell_at(at))).x
       if step > 700 and from_neck.abs() > 90.0 { got_away.add(index) }
     }
   }
@@ -243,8 +237,8 @@ test "every journey ends, wherever its goal is" {
   grazing = pasture.grazing()
 
   // Some goals are in the herd's own pool, some beyond its neck, and some on land.
-  for number in 0..hourglass_count {
-    home = middle_of_hourglass(number) - point(90, 0)
+  for number in 0..tile_count {
+    home = middle_of_tile(number) - point(90, 0)
     var herd = herd_near(edit plain, pasture, grazing, home)
     herd.route = [home + point(F64(number * 5 % 8) * 30.0, F64(number % 3 - 1) * 65.0)]
     herds.push(herd)
@@ -304,7 +298,7 @@ test "a herd of any kind and size moves on from a bay, however small it is and i
 
   pasture = Pasture(sea, kind)
   var plain = plain_of(sea), herds = List<Herd>()
-  for number in 0..hourglass_count {
+  for number in 0..tile_count {
     home = middle_of_hollow(number) - point(berth * (1.0 + 0.2 * F64(number / 4)), 0)
     size = 1 + (number + number / 4) % kind.herd_size
     herds.push(gather_herd(edit plain, pasture, home, size) else panic("there's room"))
@@ -322,7 +316,7 @@ test "a hollow with no way out has a herd only if there's room to roam in it" {
   var plain = plain_of(sea)
   var herds = gather_herds(edit plain, pasture)
   homes = herds.map(herd => herd.members[0].boat.place(plain))
-  for number in 16..hourglass_count {
+  for number in 16..tile_count {
     expect homes.any(home => (home - middle_of_hollow(number)).length() < 3.0 * berth + 6.0)
   }
 
@@ -337,7 +331,7 @@ test "no boat is trapped in a blind creek by one that wants to leave that way" {
   pasture = Pasture(sea, kind)
   var plain = plain_of(sea), herds = List<Herd>()
   grazing = pasture.grazing()
-  for number in 0..hourglass_count {
+  for number in 0..tile_count {
     herds.push(herd_near(edit plain, pasture, grazing, middle_of_hollow(number)))
   }
 

@@ -1,6 +1,6 @@
 import /test/inspection { edge_of }
 import ./field
-import ./test_seas { wheel }
+import ./test_seas { plain_of, wheel }
 
 expect step_of_frame(1, 300) == 0 and step_of_frame(300, 300) == last_step
 expect step_of_frame(1, 1) == last_step
@@ -178,7 +178,7 @@ test "every kind charts a small sea, however much shore it has" {
   set_time_limit(120s)
   (kind, sea) = (each(Kind.all), wheel(each(3, 6)))
   pastures = List.filled(Kind.all.size, Pasture(sea, kind))
-  var plain = Plain { boats: Fleet(sea), crust: Crust(), rng: random.new(1) }
+  var plain = plain_of(sea)
   var herds = herd.gather_herds(edit plain, pastures[0])
   for _ in 0..last_step { move_herds(edit herds, edit plain, pastures) }
 

@@ -2,8 +2,8 @@ import ./fleet { Fleet, Hull }
 import ./plate { opening }
 import ./species { Kind }
 import ./test_seas { middle }
+import ./test_sheets { white, white_sheet }
 
-const white = color(0xffffff)
 const course = point(0.8, 0.6)
 
 // An elder's straight trail, which runs for 20 cells each way from the middle of the plain.
@@ -19,7 +19,7 @@ fn one_trail(kind: Kind) -> Crust {
 }
 
 fn seen_through(marks: Crust, view: Lens) -> Canvas {
-  var sheet = Canvas(plate.width, plate.height, white)
+  var sheet = white_sheet()
   draw_close(edit sheet, marks, view)
   sheet
 }
@@ -27,9 +27,9 @@ fn seen_through(marks: Crust, view: Lens) -> Canvas {
 fn on_middle(zoom: F64) -> Lens { Lens { corner: middle - middle / zoom, zoom } }
 
 test "ungrazed salt shows nothing" {
-  var sheet = Canvas(plate.width, plate.height, white)
+  var sheet = white_sheet()
   draw_whole(edit sheet, Crust())
-  expect sheet.ppm() == Canvas(plate.width, plate.height, white).ppm()
+  expect sheet.ppm() == white_sheet().ppm()
 }
 
 test "a close trail is in its kind's rust, and only where the boat has been" {
@@ -66,7 +66,7 @@ test "a close trail shows nothing of the grid of cells" {
 
 test "from as far off as the whole plain, close trails are the whole view's own" {
   marks = one_trail(:launch)
-  var whole = Canvas(plate.width, plate.height, white)
+  var whole = white_sheet()
   draw_whole(edit whole, marks)
   expect seen_through(marks, lens.whole).ppm() == whole.ppm()
 }
