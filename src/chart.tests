@@ -1,7 +1,7 @@
 import vectors
 import ./canvas { Color }
 import ./species { Kind }
-import ./test_sheets { white }
+import ./test_sheets { crown_of, crown_radius, white }
 
 // The proofs are about berths, so the drawing has to stay inside them.
 test "a hull is drawn inside its berth, whichever way it points, and at any zoom" {
@@ -89,7 +89,7 @@ test "a close shrub stands on its root, and has many more fine twigs" {
     for x in 0..sheet.width {
       if sheet.pixel(x, y).green > sheet.pixel(x, y).red { green += 1 }
       if bare.pixel(x, y).green > bare.pixel(x, y).red { bare_green += 1 }
-      if (view.ground_at(x, y) - point(20.5, 16.5)).length() > 10.5 {
+      if (view.ground_at(x, y) - crown_of(shrub)).length() > crown_radius {
         expect sheet.pixel(x, y) == white
       }
     }

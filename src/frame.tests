@@ -5,13 +5,13 @@ import ./field
 import ./fleet { Hull }
 import ./outline { Point, point }
 import ./species
-import ./test_sheets { white, white_sheet }
+import ./test_sheets { crown_of, crown_radius, white, white_sheet }
 
 const seed = 1960
 const count = 300
 
-// No twig of a shrub is farther than this from its root.
-const shrub_radius = 13.0
+// A shrub counts as in clear view if no boat or border is this near to its root.
+const shrub_clearance = 13.0
 
 fn Canvas.on_plain(self, cell: Int) -> Color {
   @pixel(plate.plain_left + cell % field.width, plate.plain_top + cell / field.width)
@@ -38,6 +38,14 @@ fn cover(edit is_covered: [Bool], at: Point, radius: F64) {
 // A boat's shadow falls a little outside its hull.
 fn with_shadow(hull: Hull) -> F64 { F64(hull.kind.reach) * 1.16 + 1.0 }
 
+// Whether a boat or a shrub may have put ink on each cell.
+fn under_boats_and_shrubs(tale: Story) -> List<Bool> {
+  var is_covered = List.filled(field.area, false)
+  for hull in tale.plain.boats.hulls { cover(edit is_covered, hull.at.point(), with_shadow(hull)) }
+  for shrub in tale.grove.shrubs { cover(edit is_covered, crown_of(shrub), crown_radius) }
+  is_covered
+}
+
 // A furrow is over a third of the way to its kind's rust. A mother ship's is almost black, so on
 // salt that's hardly cropped it has little red.
 fn is_rusty(pixel: Color, kind: species.Kind) -> Bool {
@@ -63,13 +71,7 @@ fn coast(depths: [Int]) -> List<Int> {
 
 // Every furrow that's in view is rust, and salt that no boat has marked is as white as ever.
 fn check_trails(sheet: Canvas, blank: Canvas, tale: Story, is_last: Bool) {
-  var is_hidden = List.filled(field.area, false)
-  for hull in tale.plain.boats.hulls { cover(edit is_hidden, hull.at.point(), with_shadow(hull)) }
-  for shrub in tale.grove.shrubs {
-    // It grows upward from its root.
-    cover(edit is_hidden, field.center(shrub.cell) - point(0, 4), 10.5)
-  }
-
+  var is_hidden = under_boats_and_shrubs(tale)
   if is_last {
     for cell in coast(tale.plain.boats.seabed.depths) {
       cover(edit is_hidden, field.center(cell), 3.0)
@@ -110,11 +112,11 @@ fn check_shrubs(sheet: Canvas, tale: Story) -> Int {
   for shrub in tale.grove.shrubs {
     root = field.center(shrub.cell)
     is_hidden = tale.plain.boats.hulls.any(hull => {
-      (hull.at.point() - root).length() < with_shadow(hull) + shrub_radius
+      (hull.at.point() - root).length() < with_shadow(hull) + shrub_clearance
     })
 
     if is_hidden or tale.step - shrub.rooted_at < 500 { continue }
-    expect cells_near(root - point(0, 4), 4.0).any(cell => is_green(sheet.on_plain(cell)))
+    expect cells_near(crown_of(shrub), 4.0).any(cell => is_green(sheet.on_plain(cell)))
     seen += 1
   }
 
@@ -171,10 +173,9 @@ fn cutting(at: Point, zoom: F64) -> Lens { Lens { corner: at - point(1, 3), zoom
 
 // Away from every mark, boat, shrub and shore, a close view has just the bare salt.
 fn check_close_salt(sheet: Canvas, tale: Story, view: Lens) {
-  var is_inked = tale.plain.crust.patches.map(patch => patch != crust.Patch {})
-  for hull in tale.plain.boats.hulls { cover(edit is_inked, hull.at.point(), with_shadow(hull)) }
-  for shrub in tale.grove.shrubs {
-    cover(edit is_inked, field.center(shrub.cell) - point(0, 4), 10.5)
+  var is_inked = under_boats_and_shrubs(tale)
+  for cell, patch in tale.plain.crust.patches {
+    if patch != crust.Patch {} { is_inked[cell] = true }
   }
 
   if tale.step == story.last_step {
@@ -210,13 +211,13 @@ fn check_close_things(sheet: Canvas, tale: Story, view: Lens) {
 
   shrubs = tale.grove.shrubs.filter(shrub => {
     root = field.center(shrub.cell)
-    is_in_view(root, view, shrub_radius)
+    is_in_view(root, view, shrub_clearance)
       and tale.step - shrub.rooted_at >= 500
       and tale.plain.boats.hulls.all(hull => (hull.at.point() - root).length() > 30.0)
   })
 
   for shrub in shrubs {
-    crown = cells_near(field.center(shrub.cell) - point(0, 4), 4.0)
+    crown = cells_near(crown_of(shrub), 4.0)
     expect crown.any(cell => is_green(sheet.on_ground(field.center(cell), view)))
   }
 

@@ -3,9 +3,8 @@ import shlex
 import server/scenarios { CommandResult, read_file, read_file_bytes, run_command, write_file }
 import ./lens
 
-fn with_tool(scene: fn()) {
-  scenarios.run(main, autostart: false, files: [("old/plate-0003.ppm", ""), ("file", "")], scene)
-}
+// The machine starts with no files.
+fn with_tool(scene: fn()) { scenarios.run(main, autostart: false, scene) }
 
 const header = "P6\n1920 1080\n255\n"
 
@@ -47,6 +46,7 @@ test "every frame is saved as drawn, with its caption, and only the last has any
 
 test "it won't mix its frames with those of a longer run" with scenarios {
   with_tool(() => {
+    write_file("old/plate-0003.ppm", "")
     stderr = "herds: plate-0003.ppm is left from another run; remove it, or use another folder\n"
     expect run_command("old --frames 2") == CommandResult { exit_code: 1, stderr }
     expect read_file_bytes("old/plate-0001.ppm") is none
@@ -67,6 +67,8 @@ test "it reports a wrong option, and a folder that can't be made" with scenarios
   with_tool(() => {
     expect run_command("").exit_code == 2
     expect run_command("new --frames 0").exit_code == 2
+
+    write_file("file", "")
     expect run_command("file").exit_code == 1
   })
 }
@@ -74,6 +76,8 @@ test "it reports a wrong option, and a folder that can't be made" with scenarios
 test "--list prints the frames of a plain sequence, and touches no folder" with scenarios {
   folder = each("-", "new", "old", "file")
   with_tool(() => {
+    write_file("old/plate-0003.ppm", "")
+    write_file("file", "")
     stdout = "1 1 0 320 122 1280 840\n2 60 4500 320 122 1280 840\n"
     expect run_command("{folder} --frames 2 --list") == CommandResult { stdout }
     expect run_command("{folder} --list").stdout.lines().size == 300
@@ -136,7 +140,9 @@ test "bad shots are refused before anything is written or listed" with scenarios
 
     both = run_shots("{to} --frames 300", "1 60 60 whole\n")
     expect both.exit_code == 2 and both.stdout == "" and both.stderr.contains("--frames")
-    for name in ["missing.txt", "old"] {
+
+    write_file("folder/film.txt", "1 60 60 whole\n")
+    for name in ["missing.txt", "folder"] {
       unread = run_command("{to} --shots {name}")
       expect unread.exit_code == 1 and unread.stdout == "" and unread.stderr.contains(name)
     }
@@ -147,6 +153,7 @@ test "bad shots are refused before anything is written or listed" with scenarios
 
 test "a film won't mix its frames with those of a longer one" with scenarios {
   with_tool(() => {
+    write_file("old/plate-0003.ppm", "")
     stderr = "herds: plate-0003.ppm is left from another run; remove it, or use another folder\n"
     expect run_shots("old", "2 1 1 whole\n") == CommandResult { exit_code: 1, stderr }
   })
@@ -282,21 +289,26 @@ test "the credit is checked before the shots are read, and no refusal makes a fo
   })
 }
 
-test "a film's frames are saved as they're listed" with scenarios {
-  set_time_limit(120s)
+// Runs a film, and compares each saved frame with one that's drawn afresh.
+fn check_saved_film(file: Str, frames: Int, last_step: Int) {
+  background = frame.background(1960)
+  var tale = Story(1960)
   with_tool(() => {
-    file = "2 1 2 follow seiner 6\n1 2 3 whole glide\n"
     expect run_shots("out", file) == CommandResult {}
-    background = frame.background(1960)
-    var tale = Story(1960)
     Plan.cut(shots.parse(file)).film(1960).play(next => {
       var sheet = copy background
       frame.draw(edit sheet, edit tale, next.step, next.view.lens())
-      expect read_file_bytes("out/plate-000{next.number}.ppm") == sheet.ppm()
+      expect read_file_bytes("out/plate-{next.number.zero_pad(4)}.ppm") == sheet.ppm()
     })
 
-    expect tale.step == 153 and read_file_bytes("out/plate-0004.ppm") is none
+    expect tale.step == last_step
+      and read_file_bytes("out/plate-{(frames + 1).zero_pad(4)}.ppm") is none
   })
+}
+
+test "a film's frames are saved as they're listed" with scenarios {
+  set_time_limit(120s)
+  check_saved_film("2 1 2 follow seiner 6\n1 2 3 whole glide\n", frames: 3, last_step: 153)
 }
 
 test "a frame is the same whether it's drawn alone, held, or reached by other shots"
@@ -313,16 +325,7 @@ test "a frame is the same whether it's drawn alone, held, or reached by other sh
     1 2 2 at 521 780 4
     1 2 2 whole
     """
-  background = frame.background(1960)
-  var tale = Story(1960)
-  with_tool(() => {
-    expect run_shots("out", file) == CommandResult {}
-    Plan.cut(shots.parse(file)).film(1960).play(next => {
-      var sheet = copy background
-      frame.draw(edit sheet, edit tale, next.step, next.view.lens())
-      expect read_file_bytes("out/plate-000{next.number}.ppm") == sheet.ppm()
-    })
-  })
+  check_saved_film(file, frames: 9, last_step: 77)
 }
 
 test "repeats are listed like any other frames" with scenarios {
