@@ -1,4 +1,5 @@
 // These tests read the pixels of whole plates, and compare them with what happened in the story.
+import /test/inspection { is_furrow }
 import ./canvas { Color, color }
 import ./crust
 import ./field
@@ -85,7 +86,7 @@ fn check_trails(sheet: Canvas, blank: Canvas, tale: Story, is_last: Bool) {
       expect sheet.on_plain(cell) == blank.on_plain(cell)
     }
 
-    if patch.rust >= 100 { expect is_rusty(sheet.on_plain(cell), patch.kind) }
+    if is_furrow(patch) { expect is_rusty(sheet.on_plain(cell), patch.kind) }
   }
 }
 

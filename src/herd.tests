@@ -1,5 +1,5 @@
 import math { tau }
-import /test/inspection { JamWatch, StayWatch }
+import /test/inspection { StayWatch }
 import ./boat { Dodge }
 import ./outline { point }
 import ./seabed { Seabed }
@@ -204,10 +204,11 @@ test "herds that meet in a neck of any width get past each other" {
   }
 
   // Shuffling about at the neck won't do, so each boat has to come to the far end of a pool too.
-  var jams = JamWatch(plain.boats.hulls, 0), stays = StayWatch(), got_away = Set<Int>()
+  var stays = StayWatch(), each_step = StayWatch(), got_away = Set<Int>()
+  each_step.look(plain.boats.hulls, 0)
   for step in 1..=2000 {
     for edit herd in herds { herd.advance(edit plain, pasture) }
-    jams.look(plain.boats.hulls, step)
+    each_step.look(plain.boats.hulls, step)
     if step % 10 == 0 { stays.look(plain.boats.hulls, step) }
     for index, hull in plain.boats.hulls {
       at = hull.at.point()
@@ -216,7 +217,8 @@ test "herds that meet in a neck of any width get past each other" {
     }
   }
 
-  expect jams.longest <= 700 and stays.longest <= 700
+  // The inspection of a sea looks at every tenth step, so it can time a stay as longer or shorter.
+  expect each_step.longest_stay <= 700 and stays.longest_stay <= 700
   expect got_away.size == plain.boats.hulls.size
 }
 
@@ -281,7 +283,7 @@ fn longest_stay(edit herds: [Herd], edit plain: Plain, pasture: Pasture, steps: 
     for edit herd in herds { herd.advance(edit plain, pasture) }
   }
 
-  stays.longest
+  stays.longest_stay
 }
 
 test "a herd of any kind and size moves on from a bay, however small it is and its mouth" {

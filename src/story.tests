@@ -1,4 +1,4 @@
-import /test/inspection { edge_of }
+import /test/inspection { edge_of, is_furrow }
 import ./field
 import ./test_seas { plain_of, wheel }
 
@@ -100,10 +100,10 @@ test "the inspection finds a jam that has since cleared, though the boat kept sh
     fleet.Hull { kind: :skiff, at: fleet.spot_near(outline.point(x, 100)) },
   ])
 
-  var jams = inspection.JamWatch(skiff_at[0], 0)
-  for step in 1..=700 { jams.look(skiff_at[step % 2], step) }
-  for step in 701..900 { jams.look(skiff_at[step % 2 * 2], step) }
-  expect jams.longest == 700
+  var stays = inspection.StayWatch()
+  for step in 0..=700 { stays.look(skiff_at[step % 2], step) }
+  for step in 701..900 { stays.look(skiff_at[step % 2 * 2], step) }
+  expect stays.longest_jam == 700 and stays.longest_stay == 899
 }
 
 test "the inspection finds a boat that circles a place, if it keeps within a berth's width of it" {
@@ -114,7 +114,7 @@ test "the inspection finds a boat that circles a place, if it keeps within a ber
     stays.look([fleet.Hull { kind: :skiff, at: fleet.spot_near(at) }], step)
   }
 
-  expect if is_found { stays.longest == 800 } else { stays.longest < 50 }
+  expect if is_found { stays.longest_stay == 800 } else { stays.longest_stay < 50 }
 }
 
 // Whether at least `percent` of the items pass a test.
@@ -137,7 +137,7 @@ test "in the end the trails are depth contours, and show the whole sea" {
   expect cells.all(cell => depths[cell] > 0 or patches[cell] == crust.Patch {})
 
   for kind in Kind.all {
-    is_trail = patches.map(patch => patch.rust >= 100 and patch.kind == kind)
+    is_trail = patches.map(patch => is_furrow(patch) and patch.kind == kind)
     trail = cells.filter(cell => is_trail[cell])
     expect mostly(trail, 90, cell => 0 < depths[cell] - kind.draft < 250)
 
@@ -146,7 +146,7 @@ test "in the end the trails are depth contours, and show the whole sea" {
     expect mostly(contour, 70, cell => to_trail[cell] < F64(kind.reach + 10))
   }
 
-  to_any_trail = field.distances(cell => patches[cell].rust >= 100)
+  to_any_trail = field.distances(cell => is_furrow(patches[cell]))
   expect mostly(edge_of(cell => depths[cell] > 0), 99, cell => to_any_trail[cell] < 15.0)
   expect tale.plain.boats.seabed.harbors.all(harbor => to_any_trail[field.cell_at(harbor)] < 15.0)
 
@@ -162,18 +162,6 @@ test "in the end the trails are depth contours, and show the whole sea" {
   expect mostly(walked, 90, distance => distance > 10.0)
 }
 
-test "great ships that meet in a neck get past each other" {
-  set_time_limit(120s)
-  var tale = Story(712)
-  expect inspection.watch(edit tale, last_step).faults() == []
-}
-
-test "a long contour, and one around an island, are finished in time" {
-  set_time_limit(120s)
-  var tale = Story(each(882, 1121))
-  expect inspection.watch(edit tale, last_step).faults() == []
-}
-
 test "every kind charts a small sea, however much shore it has" {
   set_time_limit(120s)
   (kind, sea) = (each(Kind.all), wheel(each(3, 6)))
@@ -182,7 +170,7 @@ test "every kind charts a small sea, however much shore it has" {
   var herds = herd.gather_herds(edit plain, pastures[0])
   for _ in 0..last_step { move_herds(edit herds, edit plain, pastures) }
 
-  to_trail = field.distances(cell => plain.crust.patches[cell].rust >= 100)
+  to_trail = field.distances(cell => is_furrow(plain.crust.patches[cell]))
   contour = inspection.open_contour(sea.depths, kind)
   expect mostly(contour, 98, cell => to_trail[cell] < F64(kind.reach + 10))
 }

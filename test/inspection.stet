@@ -1,5 +1,6 @@
 // Watches a story from start to finish, and measures how well it went. It judges by the seabed's
 // own depths, and asks nothing of the pastures or the herds.
+import /src/crust { Patch }
 import /src/field
 import /src/fleet { Hull }
 import /src/outline { Point }
@@ -8,19 +9,17 @@ import /src/story { Story }
 
 // Shares are in thousandths.
 pub data Findings {
-  // The most steps that any boat has spent within a berth's width of where it was.
+  longest_stay: Int,  // In steps, as StayWatch times them.
   longest_jam: Int,
-  longest_stay: Int,  // The same, but of any one place, such as the middle of a ring that it walks.
-  contours: List<Int>,  // For each kind, the share of its depth's contour that its furrows show.
-  on_contour: Int,  // The least share of any kind's furrows that lie near its own contour.
-  shore: Int,  // The share of the shore that's within 15 cells of a furrow.
+  contours: List<Int>,    // For each kind, the share of its depth's contour that its furrows show.
+  on_contour: Int,        // The least share of any kind's furrows that lie near its own contour.
+  shore: Int,             // The share of the shore that's within 15 cells of a furrow.
   widest_shore_gap: Int,  // The most cells from any part of the shore, or a harbor, to a furrow.
 }
 
-// The limits that every sea has to meet.
+// The limits that every sea has to meet. Every jam is a stay, so one limit covers both.
 pub fn Findings.faults(self) -> List<Text> {
   var faults = List<Text>()
-  if @longest_jam > 700 { faults.push("a boat was held up for {@longest_jam} steps") }
   if @longest_stay > 700 {
     faults.push("a boat stayed in one place for {@longest_stay} steps")
   }
@@ -36,23 +35,24 @@ pub fn Findings.faults(self) -> List<Text> {
 }
 
 const steps_between_looks = 10
-const furrow_rust = 100
+
+// This doesn't use the crust's own number, so that a slip there can't pass a faint chart.
+pub fn is_furrow(patch: Patch) -> Bool { patch.rust >= 100 }
 
 // Runs a story on as far as a step.
 pub fn watch(edit tale: Story, last_step: Int) -> Findings {
-  var jams = JamWatch(tale.plain.boats.hulls, tale.step), stays = StayWatch()
+  var stays = StayWatch()
+  stays.look(tale.plain.boats.hulls, tale.step)
   while tale.step < last_step {
     tale.advance_to(min(tale.step + steps_between_looks, last_step))
-    jams.look(tale.plain.boats.hulls, tale.step)
     stays.look(tale.plain.boats.hulls, tale.step)
   }
 
   (sea, patches) = (tale.plain.boats.seabed, tale.plain.crust.patches)
-  furrows = cells_where(cell => patches[cell].rust >= furrow_rust)
+  furrows = cells_where(cell => is_furrow(patches[cell]))
   var contours = List<Int>(), on_contour = 1000
   for kind in Kind.all {
-    to_trail =
-      field.distances(cell => patches[cell].rust >= furrow_rust and patches[cell].kind == kind)
+    to_trail = field.distances(cell => is_furrow(patches[cell]) and patches[cell].kind == kind)
     contours.push(
       share(open_contour(sea.depths, kind), cell => to_trail[cell] < F64(kind.reach + 10))
     )
@@ -63,12 +63,12 @@ pub fn watch(edit tale: Story, last_step: Int) -> Findings {
     on_contour = min(on_contour, share(trail, cell => to_shoal[cell] < F64(fleet.berth(kind) + 20)))
   }
 
-  to_furrow = field.distances(cell => patches[cell].rust >= furrow_rust)
+  to_furrow = field.distances(cell => is_furrow(patches[cell]))
   shore = edge_of(cell => sea.depths[cell] > 0)
   landmarks = shore + sea.harbors.map(harbor => field.cell_at(harbor))
   Findings {
-    longest_jam: jams.longest,
-    longest_stay: stays.longest,
+    longest_stay: stays.longest_stay,
+    longest_jam: stays.longest_jam,
     contours,
     on_contour,
     shore: share(shore, cell => to_furrow[cell] < 15.0),
@@ -76,42 +76,36 @@ pub fn watch(edit tale: Story, last_step: Int) -> Findings {
   }
 }
 
-// For each hull, where it was when it last got clear of a place, and the step.
-pub type JamWatch { marks: List<(Hull, Int)>, pub readonly longest: Int = 0 }
-
-pub fn JamWatch.new(hulls: [Hull], step: Int) -> JamWatch {
-  JamWatch { marks: hulls.map(hull => (hull, step)) }
+// Times how long the boats keep to one place, in two ways. A stay lasts while all of a boat's
+// places are within two berths' widths of one another, so it finds any ring within one width of its
+// middle. A jam is the closer kind of stay, which ends once the boat is one width from where it
+// began.
+pub type StayWatch {
+  tracks: List<Track> = [],  // One for each hull.
+  pub readonly longest_stay: Int = 0,
+  pub readonly longest_jam: Int = 0,
 }
 
-// A boat that circles in a hollow no wider than its berth counts as held up too.
-pub fn JamWatch.look(edit self, hulls: [Hull], step: Int) {
-  for i, hull in hulls {
-    (before, since) = @marks[i]
-    if (hull.at.point() - before.at.point()).length() > F64(2 * fleet.berth(hull.kind)) {
-      @marks[i] = (hull, step)
-    } else {
-      @longest = max(@longest, step - since)
-    }
-  }
-}
+data Look { at: Point, step: Int }
 
-// For each hull, its latest places and their steps, as far back as they all lie within two berths'
-// widths of one another. A boat that keeps within one width of any point is sure to be found so.
-pub type StayWatch { stays: List<List<(Point, Int)>> = [], pub readonly longest: Int = 0 }
+// The looks of a boat's present stay, and the one at which its present jam began.
+data Track { stay: List<Look>, jam: Look }
 
 pub fn StayWatch.new() -> StayWatch { StayWatch {} }
 
 pub fn StayWatch.look(edit self, hulls: [Hull], step: Int) {
-  @stays.grow_to(hulls.size, [])
   for i, hull in hulls {
-    (at, two_widths) = (hull.at.point(), F64(4 * fleet.berth(hull.kind)))
-    edit stay = @stays[i]
-    if stay.find_last_where(((place, _)) => (place - at).length() > two_widths) is some(far) {
-      stay.remove_range(0, far + 1)
+    (now, width) = (Look { at: hull.at.point(), step }, F64(2 * fleet.berth(hull.kind)))
+    if i == @tracks.size { @tracks.push(Track { stay: [], jam: now }) }
+    edit track = @tracks[i]
+    if track.stay.find_last_where(look => (look.at - now.at).length() > 2.0 * width) is some(far) {
+      track.stay.remove_range(0, far + 1)
     }
 
-    stay.push((at, step))
-    @longest = max(@longest, step - stay[0].1)
+    track.stay.push(now)
+    if (now.at - track.jam.at).length() > width { track.jam = now }
+    @longest_stay = max(@longest_stay, step - track.stay[0].step)
+    @longest_jam = max(@longest_jam, step - track.jam.step)
   }
 }
 
