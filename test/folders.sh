@@ -1,6 +1,7 @@
 #!/bin/sh
 # Runs copies of the built program, $PROGRAM, at the same time.
 set -e
+. "$(dirname "$0")/helpers.sh"
 
 first=
 trap 'test -z "$first" || kill -KILL $first' EXIT
@@ -20,10 +21,9 @@ start_first() {
 # Sends it a signal, and expects an exit code.
 end_first() {
   kill "-$1" $first
-  code=0
-  wait $first || code=$?
+  ending=$first
   first=
-  test $code -eq "$2"
+  expect_exit "$2" wait $ending
 }
 
 contents() { ls -Ai --full-time "$1"; cat "$1"/* | cksum; }
@@ -37,23 +37,17 @@ ln -s out link
 before=$(contents out)
 for name in out ./out/ link "$PWD/out" out/../out; do
   for film in '--shots quick.txt' '--frames 10000'; do
-    code=0
-    "$PROGRAM" "$name" $film --credit B 2> why.txt || code=$?
-    test $code -eq 1
-    grep -q 'in use' why.txt
+    expect_refusal 1 'in use' "$PROGRAM" "$name" $film --credit B
   done
 done
 
 # It's refused before seconds are spent on finding a boat, though a bad shot still comes first.
-exits_at_once() {
-  echo "$2" > follow.txt
-  code=0
-  (ulimit -t 1; exec "$PROGRAM" out --shots follow.txt 2> why.txt) || code=$?
-  test $code -eq "$1"
-  grep -q "$3" why.txt
+follow_for_a_second() {
+  echo "$1" > follow.txt
+  (ulimit -t 1; exec "$PROGRAM" out --shots follow.txt)
 }
-exits_at_once 1 '2 1 60 follow skiff 8' 'in use'
-exits_at_once 2 '2 1 60 follow skiff 9' 'line 1'
+expect_refusal 1 'in use' follow_for_a_second '2 1 60 follow skiff 8'
+expect_refusal 2 'line 1' follow_for_a_second '2 1 60 follow skiff 9'
 test "$(contents out)" = "$before"
 
 # Nothing else is held up, and the first run carries on.

@@ -1,6 +1,7 @@
 #!/bin/sh
 # Runs the built program, $PROGRAM, on films that repeat their frames.
 set -e
+. "$(dirname "$0")/helpers.sh"
 
 # The whole seconds that a command spends computing, which leaves out writing and waiting.
 seconds() {
@@ -29,10 +30,7 @@ done
 
 # A shorter hold is refused there, and one as long replaces every frame.
 echo '59 1 1 whole' > short.txt
-code=0
-"$PROGRAM" out --shots short.txt 2> why.txt || code=$?
-test $code -eq 1
-grep -q plate-0060.ppm why.txt
+expect_refusal 1 plate-0060.ppm "$PROGRAM" out --shots short.txt
 echo '60 1 1 whole' > again.txt
 "$PROGRAM" ./out/ --shots again.txt --credit B
 test "$(cat out/* | cksum)" = "$("$PROGRAM" - --shots again.txt --credit B | cksum)"
