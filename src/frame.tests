@@ -1,11 +1,14 @@
 // These tests read the pixels of whole plates, and compare them with what happened in the story.
+import math { tau }
 import /test/inspection { is_furrow }
 import ./canvas { Color, color }
-import ./crust
+import ./chart { Sighting }
+import ./crust { Bite, Crust }
 import ./field
-import ./fleet { Hull }
+import ./fleet { Fleet, Hull }
 import ./outline { Point, point }
-import ./species
+import ./species { Kind }
+import ./test_seas { round_sea }
 import ./test_sheets { crown_of, crown_radius, white, white_sheet }
 
 const seed = 1960
@@ -47,13 +50,14 @@ fn under_boats_and_shrubs(tale: Story) -> List<Bool> {
   is_covered
 }
 
-// A furrow is over a third of the way to its kind's rust. A mother ship's is almost black, so on
-// salt that's hardly cropped it has little red.
-fn is_rusty(pixel: Color, kind: species.Kind) -> Bool {
-  redness = if kind is :mother_ship { 10 } else { 20 }
+// A furrow is reddish, and over a third of the way to its kind's rust. A mother ship's rust is
+// almost black, so her furrows owe much of their red to the bare bed, which barely shows until a
+// tenth of the crust is gone.
+fn is_rusty(pixel: Color, patch: crust.Patch) -> Bool {
+  redness = if patch.kind is :mother_ship and patch.cropped < 105 { 12 } else { 20 }
   Int(pixel.red) > Int(pixel.blue) + redness
     and pixel.red > pixel.green
-    and pixel.blue < white.mix(color(species.rust(kind)), 0.35).blue
+    and pixel.blue < white.mix(color(species.rust(patch.kind)), 0.35).blue
 }
 
 fn is_nearly(a: Color, b: Color) -> Bool {
@@ -86,7 +90,7 @@ fn check_trails(sheet: Canvas, blank: Canvas, tale: Story, is_last: Bool) {
       expect sheet.on_plain(cell) == blank.on_plain(cell)
     }
 
-    if is_furrow(patch) { expect is_rusty(sheet.on_plain(cell), patch.kind) }
+    if is_furrow(patch) { expect is_rusty(sheet.on_plain(cell), patch) }
   }
 }
 
@@ -158,6 +162,27 @@ test "a plate shows the story's trails, boats and shrubs where they are, and not
   }
 }
 
+// These marks are made by hand, so that the faintest furrows are tried wherever the herds may go.
+test "a furrow of any kind is rusty, however little or much its crust is cropped" {
+  set_time_limit(120s)
+  blank = plate.blank()
+  for kind in Kind.all {
+    var boats = Fleet(round_sea(_ => 1000.0)), marks = Crust(), sheet = copy blank
+    for i in 0..250 {
+      cell = field.index(40 + i % 25 * 48, 40 + i / 25 * 48)
+      expect boats.launch(Hull { kind, at: fleet.spot_near(field.center(cell)) })
+      marks.graze(boats, i, Bite { crop: u8(i), rust: 100 })
+      if i % 10 == 9 {
+        for _ in 0..4 { marks.graze(boats, i, Bite { crop: u8(i), rust: 200 }) }
+      }
+    }
+
+    trails.draw_whole(edit sheet, marks)
+    expect marks.furrows.size >= 250
+    expect every cell in marks.furrows { is_rusty(sheet.on_plain(cell), marks.patches[cell]) }
+  }
+}
+
 fn Canvas.on_ground(self, at: Point, view: Lens) -> Color {
   p = view.on_plate(at)
   @pixel(p.x.to_int_clamped(), p.y.to_int_clamped())
@@ -198,17 +223,49 @@ fn check_close_salt(sheet: Canvas, tale: Story, view: Lens) {
   expect seen > field.area / 10
 }
 
+// A hull's outline comes to a point at its full reach, and slopes back from there by 9 in 10. Each
+// pixel by the bow is as dark as a line one pixel wide would leave it, however the boat lies across
+// the pixels. A tenth of a pixel is let off, since the sides soon curve inward.
+fn check_bow(sheet: Canvas, boat: Sighting, view: Lens) {
+  tip = view.on_plate(boat.hull.at.point() + boat.heading * F64(boat.hull.kind.reach))
+  side = point(-10, 9).normalize_or_zero()
+  (column, row) = (tip.x.to_int_clamped(), tip.y.to_int_clamped())
+  var darkest = 255
+  for y in row - 2..=row + 2 {
+    for x in column - 2..=column + 2 {
+      offset = point(F64(x) + 0.5, F64(y) + 0.5) - tip
+      aboard = point(offset.dot(boat.heading), offset.cross(boat.heading).abs())
+      gap = (aboard - side * max(aboard.dot(side), 0.0)).length()
+      if offset.length() > 2.0 or gap >= 0.9 { continue }
+      expect sheet.pixel(x, y).red <= white.mix(plate.ink, 0.9 - gap).red
+      darkest = min(darkest, sheet.pixel(x, y).red)
+    }
+  }
+
+  expect darkest < 120
+}
+
+test "a close boat's bow is inked where it stands, whichever way it points" {
+  set_time_limit(120s)
+  (kind, view) = (each(Kind.all), Lens { corner: point(0, 0), zoom: each(3.0, 8.0) })
+  var sheet = white_sheet()
+  for turn in 0..64 {
+    at = point(20, 20) + point(F64(turn % 7), F64(turn % 5)) * 0.047
+    boat = Sighting {
+      hull: Hull { kind, at: fleet.spot_near(at) },
+      heading: outline.direction(tau * F64(turn) / 64.0),
+    }
+
+    sheet.fill(outline.rectangle(view.on_plate(point(0, 0)), view.on_plate(at * 2.0)), white)
+    chart.draw_boats(edit sheet, [boat], view)
+    check_bow(sheet, boat, view)
+  }
+}
+
 // Each boat, grown shrub and stretch of shore is where the view puts it.
 fn check_close_things(sheet: Canvas, tale: Story, view: Lens) {
   boats = tale.sightings().filter(boat => is_in_view(boat.hull.at.point(), view, 15.0))
-  for boat in boats {
-    bow = boat.hull.at.point() + boat.heading * (F64(boat.hull.kind.reach) - 0.5 / view.zoom)
-
-    // The outline may be just a pixel wide, so it's on one of the four that surround the bow.
-    expect any dx in [-0.5, 0.5], dy in [-0.5, 0.5] {
-      sheet.on_ground(bow + point(dx, dy) / view.zoom, view).red < 120
-    }
-  }
+  for boat in boats { check_bow(sheet, boat, view) }
 
   shrubs = tale.grove.shrubs.filter(shrub => {
     root = field.center(shrub.cell)
