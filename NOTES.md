@@ -8,7 +8,8 @@
 4. By the story's last step, which is step 4500, the trails are depth contours, and the whole sea
    can be read from them. That means the limits in README.md. A few seeds in a thousand may miss
    one, as those in its table of misses do: the worst shows 79.8% of a contour, and one has a boat
-   take 720 steps to cross a hollow. But in no sea may a boat circle in one place for over 700 steps.
+   take 720 steps to cross a hollow. But in no sea may a boat circle in one place for over 700
+   steps.
 5. Saxaul takes root only in old furrows, the oldest first. A furrow is salt that's well rusted.
 6. The true shore is shown in every frame of the last step, and in no other.
 7. Every plate says that the seabed is imagined: at its foot without a credit, and above the plain
@@ -27,9 +28,9 @@
 
 ### The command
 - Of several faults, the one that's reported is the first of these: a wrong option, a bad credit,
-  shots that can't be read or are badly written, a folder that's in use, a followed kind that doesn't
-  live in the sea, and a leftover frame. But if a shot is badly written, the file's first faulty line
-  is named, even if that line's fault is an absent kind.
+  shots that can't be read or are badly written, a folder that's in use, a followed kind that
+  doesn't live in the sea, and a leftover frame. But if a shot is badly written, the file's first
+  faulty line is named, even if that line's fault is an absent kind.
 - A folder that's in use is refused at once, without the seconds that it takes to work out a story.
 - A run whose folder is moved, removed or replaced stops with 1, and never writes to the new one.
 - A shot's numbers are digits alone, with no sign. A `#` after a shot doesn't start a comment.
@@ -50,16 +51,18 @@ A boat's lane is the line along the shoals that it grazes. Its berth is a circle
 however it turns, and lengths in berths count that circle's width. The young are the boats that
 follow an elder.
 
-- The skiffs' trail runs a little inside the blue line, since the whole hull has to clear the ground.
-- A hollow that's too small to feed a herd of some kind, or where its lane would be no wider than two
-  berths, gets no contour at that depth. Nor does a creek that's too narrow for two of that kind to
-  pass. In a wider hollow with no way out, a herd goes round for the whole story.
+- The skiffs' trail runs a little inside the blue line, since the whole hull has to clear the
+  ground.
+- A hollow that's too small to feed a herd of some kind, or where its lane would be no wider than
+  two berths, gets no contour at that depth. Nor does a creek that's too narrow for two of that kind
+  to pass. In a wider hollow with no way out, a herd goes round for the whole story.
 - A herd that's crossing to fresh crust leaves only a faint line.
-- The young stand aside for their elder, and back away while it's held up. In any other deadlock, the
-  boat that was launched later backs off, and great ships and elders are launched first.
+- The young stand aside for their elder, and back away while it's held up. In any other deadlock,
+  the boat that was launched later backs off, and great ships and elders are launched first.
 - A boat that has kept for about five years to ground no wider than two berths, or 48 pixels if
   that's more, leaves it if there's a way, and doesn't graze as it goes. Others make way, and the
-  first to tire goes first. An elder may be back on its next lap, so a small bay can still get a ring.
-- A young boat that's cut off by a crowd or a shoal follows the shore alone, and doesn't search for a
-  way back.
+  first to tire goes first. An elder may be back on its next lap, so a small bay can still get a
+  ring.
+- A young boat that's cut off by a crowd or a shoal follows the shore alone, and doesn't search for
+  a way back.
 - Boats pass over saxaul without harming it.
