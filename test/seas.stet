@@ -4,12 +4,13 @@ import parallel
 import /src/story { Story, last_step }
 import ./inspection { Findings }
 
-// `guards` is what once went wrong in a seed's sea. slow/many_seas.sh runs more seeds.
-data Trial { seed: Int, guards: Str, is_averaged: Bool = true }
+// `guards` is what once went wrong in a seed's sea, if anything did. slow/many_seas.sh runs more
+// seeds.
+data Trial { seed: Int, guards: Str? = none, is_averaged: Bool = true }
 
 const usual_trials: List<Trial> = [
-  Trial { seed: 2, guards: "nothing in particular" },
-  Trial { seed: 3, guards: "nothing in particular" },
+  Trial { seed: 2 },
+  Trial { seed: 3 },
   Trial { seed: 23, guards: "a mother ship circling one end of a hollow that has no way out" },
   Trial { seed: 32, guards: "a leaving launch trapping its elder in a blind creek" },
   Trial { seed: 48, guards: "a follower pushing at a shoal that lies across its trail" },
@@ -39,7 +40,7 @@ fn chosen_trials() -> List<Trial> {
   [first, last] =
     Env.args().map(arg => arg.to_int() else panic("a seed is a number")) else return usual_trials
 
-  List.filled_by(last - first + 1, i => Trial { seed: first + i, guards: "nothing in particular" })
+  List.filled_by(last - first + 1, i => Trial { seed: first + i })
 }
 
 fn main() -> u8 {
@@ -53,9 +54,8 @@ fn main() -> u8 {
   for i, trial in trials {
     Console.print("seed {trial.seed}: {seas[i]}")
     if trial.is_averaged { averaged.push(seas[i]) }
-    for fault in seas[i].faults() {
-      faults.push("seed {trial.seed}, which guards against {trial.guards}: {fault}")
-    }
+    hint = if trial.guards is some(mishap) { " (it guards against {mishap})" } else { "" }
+    for fault in seas[i].faults() { faults.push("seed {trial.seed}: {fault}{hint}") }
   }
 
   // The limits on one sea allow for bad luck, so the averages are held closer.
